@@ -1,0 +1,47 @@
+// Clerks' accounts.
+import error
+import json { Json }
+import server/account
+import server/db
+import server/http { Created, Staff }
+import server/verbs { Verbs }
+import ./access
+
+pub fn add_routes(edit router: http.Router<Text>) {
+  // Passwords are hashed in a queue, so these routes need time to wait.
+  router.with(http.Options { time_limit: 60s, cancel_on_disconnect: true }, group => {
+    group.write("POST /clerks", create_clerk)
+  })
+}
+
+// A name has only one spelling, so that "Ann" can't pass for a second clerk beside "ann".
+const name_characters = ascii_set("abcdefghijklmnopqrstuvwxyz0123456789._-")
+
+type Name = Text
+  where 1 <= it.size <= 64 and it.bytes.all(byte => name_characters.has(byte)),
+    "must be 1 to 64 lower-case letters, digits, dots, underscores or hyphens"
+
+data NewClerk is Json { name: Name, password: account.Password }
+data Added is Json { name: Text }
+
+fn create_clerk(
+  administrator: Staff<Text>,
+  request: http.Request,
+  new: NewClerk,
+) -> Created<Added> {
+  clerks = access.all_clerks(administrator)
+  rules = account.PasswordRules {}
+  added = account.sign_up_with_rules(request, new.name, new.password, rules, (name, hash) => {
+    db.transaction(tx => {
+      count = tx.execute_and_count("""
+        insert into {clerks} (name, password_hash) values ({name}, {hash})
+        on conflict (name) do nothing
+        """)
+      if count == 0 {
+        fail error.conflict("That name is taken.", code: "name_taken")
+      }
+    })
+  })
+
+  Created(Added { name: added.user })
+}

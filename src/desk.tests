@@ -1,0 +1,32 @@
+// Helpers for the tests that run the real server beside an empty database, on a simulated network
+// and clock.
+import json
+import keys { FakeKeys }
+import server/db { Schema }
+import server/scenarios { Reply, TestClient, as_user }
+import server/test_db
+import ./database
+import ./main
+
+const admin_token: Str = "the administrator's token for tests"
+
+// The test database accepts any client, so its password is empty.
+pub fn server_keys() -> FakeKeys {
+  FakeKeys.with_keys([("DATABASE_URL", "".bytes), ("ADMIN_TOKEN", admin_token.bytes)])
+}
+
+pub fn with_server(scene: fn()) { test_db.run(main.main, database.Migrations.steps, scene) }
+
+pub fn administrator() -> TestClient {
+  as_user("administrator").with_header("authorization", "Bearer {admin_token}")
+}
+
+pub fn password_of(name: Str) -> Text { "the password of {name}" }
+
+pub fn credentials(name: Str, password: Str) -> Text {
+  json.object().put("name", name).put("password", password).finish()
+}
+
+pub fn add_clerk(name: Str) -> Reply {
+  administrator().post("/clerks", credentials(name, password_of(name)))
+}
