@@ -47,12 +47,12 @@ pub spec fn is_valid(number: [u8]) -> Bool {
 
 // ## What must never be accepted
 
-proof fn remainder_ten_is_never_valid(first_eight: [u8], last: u8) {
+pub proof fn remainder_ten_is_never_valid(first_eight: [u8], last: u8) {
   require first_eight.size == 8 and remainder(first_eight) == 10
   claim check(first_eight + [last]) is not :valid
 }
 
-proof fn a_swap_is_caught(number: [u8], swapped: [u8], at: Int) {
+pub proof fn a_swap_is_caught(number: [u8], swapped: [u8], at: Int) {
   require check(number) is :valid
   require 0 <= at < number.size - 1 and number[at] != number[at + 1]
   require swapped == number[..at] + [number[at + 1], number[at]] + number[at + 2..]
@@ -64,7 +64,7 @@ proof fn a_swap_is_caught(number: [u8], swapped: [u8], at: Int) {
   prove weighted_sum(swapped) == weighted_sum(number) + change by { cases at }
 }
 
-proof fn a_mistyped_digit_is_caught(number: [u8], mistyped: [u8], at: Int, typed: u8) {
+pub proof fn a_mistyped_digit_is_caught(number: [u8], mistyped: [u8], at: Int, typed: u8) {
   require check(number) is :valid
   require 0 <= at < number.size and typed != number[at]
   require mistyped == number[..at] + [typed] + number[at + 1..]
