@@ -1,0 +1,83 @@
+// Judges one line of a batch file, which should be `from,to,amount`.
+must only panic explicitly
+
+import json { Json }
+import sql { Row }
+import ./account_number { Digit }
+
+pub type Verdict = accepted | malformed | bad_check_digit
+pub Verdict is Json
+pub Verdict is Row
+
+pub type Field = line | from | to | amount
+
+pub table Reason    | is_malformed: Bool {
+  not_three_fields  | true
+  not_nine_digits   | true
+  not_an_amount     | true
+  wrong_check_digit | false
+  remainder_ten     | false
+}
+
+// This holds no text, so it can't suggest another account number.
+pub data Problem is Json { field: Field, reason: Reason, expected_digit: Digit? = none }
+
+// Returns all that's wrong with the line, so that the branch can mend it in one go.
+pub fn problems(line: Str) -> List<Problem> {
+  claim result.is_empty() == is_sound(line)
+
+  (from, rest) = line.cut(',')
+  (to, last) = (rest else return wrong_shape()).cut(',')
+  amount = last else return wrong_shape()
+  if amount.has(',') { return wrong_shape() }
+
+  var found = List<Problem>()
+  if account_problem(:from, from) is some(problem) { found.push(problem) }
+  if account_problem(:to, to) is some(problem) { found.push(problem) }
+  if not is_amount(amount) {
+    found.push(Problem { field: :amount, reason: :not_an_amount })
+  }
+
+  found
+}
+
+pub fn verdict(found: [Problem]) -> Verdict {
+  claim (result is :accepted) == found.is_empty()
+
+  if found.is_empty() { return :accepted }
+  if found.any(problem => problem.reason.is_malformed) { :malformed } else { :bad_check_digit }
+}
+
+fn wrong_shape() -> List<Problem> { [Problem { field: :line, reason: :not_three_fields }] }
+
+fn account_problem(field: Field, number: Str) -> Problem? {
+  match account_number.check(number) {
+    :valid => none
+    :not_nine_digits => Problem { field, reason: :not_nine_digits }
+    :remainder_ten => Problem { field, reason: :remainder_ten }
+    :wrong_check_digit(digit) => Problem {
+      field,
+      reason: :wrong_check_digit,
+      expected_digit: digit,
+    }
+  }
+}
+
+// Both decimal places are required, so a file that's cut off inside an amount doesn't pass.
+fn is_amount(text: [u8]) -> Bool {
+  (units, fraction) = text.cut('.')
+  cents = fraction else return false
+  is_digits(units) and is_digits(cents) and cents.size == 2 and text.any(byte => byte is '1'..='9')
+}
+
+fn is_digits(text: [u8]) -> Bool { not text.is_empty() and text.all(byte => byte.is_digit()) }
+
+// What an accepted line looks like, stated by position and not by splitting it.
+pub spec fn is_sound(line: [u8]) -> Bool {
+  line.size >= 20
+    and account_number.is_valid(line[..9])
+    and line[9] == ','
+    and account_number.is_valid(line[10..19])
+    and line[19] == ','
+    and is_amount(line[20..])
+}
