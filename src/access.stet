@@ -1,11 +1,14 @@
 // Who is calling, and which rows they may reach. A statement takes each table from one of these
 // functions.
 
+import error
 import keys
-import sql
+import sql { Row }
 import server/auth
-import server/http { Staff }
+import server/http { SignedIn, Staff }
+import server/session
 import server/tables
+import server/verbs
 
 // ## Callers
 
@@ -15,12 +18,37 @@ pub type Role = clerk | administrator
 // A clerk's id is their name, which can't have parentheses.
 const administrator_id: Str = "(administrator)"
 
+pub const session_rules = session.Rules { idle_timeout: 15m, lifetime: 12h }
+
+// Passwords are hashed in a queue, so a route that takes one needs time to wait.
+pub const password_routes = http.Options { time_limit: 60s, cancel_on_disconnect: true }
+
+// The administrator sends a token, which is a setting. A clerk sends their session's cookie.
 pub fn sign_in(request: http.SignInRequest, admin_token: keys.Key) -> auth.SignIn<Text> {
   proof = auth.verify_key("ADMIN_TOKEN", request.bearer(), admin_token) catch e {
     return auth.key_unavailable(e)
   }
 
-  auth.by_proof_lookup(proof, _ => :found(copy administrator_id, Int(Role.administrator)))
+  if proof is not none {
+    return auth.by_proof_lookup(proof, _ => :found(copy administrator_id, Int(Role.administrator)))
+  }
+
+  session.identify(request, session_rules, name => {
+    (_, hash) = find_credentials(name) else return :unknown
+    :found(session.Stamp { hash }, name, Int(Role.clerk))
+  })
+}
+
+// A signed-in clerk. The administrator outranks clerks, but can't do their work.
+pub check Clerk { pub readonly name: Text }
+
+pub Clerk is verbs.Caller<Text> {
+  checks = ["clerk"]
+
+  fn admit(take by: SignedIn<Text>, _given: (), edit _tx: verbs.NoDatabase) -> Clerk {
+    if by.role != Int(Role.clerk) { fail error.forbidden("Only a clerk can do that.") }
+    Clerk { name: by.id }
+  }
 }
 
 // ## Tables
@@ -34,4 +62,12 @@ Clerks is tables.OfMember {
 
 pub fn all_clerks(administrator: Staff<Text>) -> sql.Writable<Clerks, sql.Everyone> {
   Clerks.whole().for_staff(administrator)
+}
+
+data Credentials is Row { name: Text, password_hash: Text }
+
+// Returns a clerk's name and password hash, which is the pair that server/account asks for.
+pub fn find_credentials(name: Str) -> (Text, Text)? {
+  clerk = try Clerks.whole().any_owner_lookup<Credentials>("name", name)
+  (clerk.name, clerk.password_hash)
 }

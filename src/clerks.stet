@@ -8,10 +8,7 @@ import server/verbs { Verbs }
 import ./access
 
 pub fn add_routes(edit router: http.Router<Text>) {
-  // Passwords are hashed in a queue, so these routes need time to wait.
-  router.with(http.Options { time_limit: 60s, cancel_on_disconnect: true }, group => {
-    group.write("POST /clerks", create_clerk)
-  })
+  router.with(access.password_routes, group => { group.write("POST /clerks", create_clerk) })
 }
 
 // A name has only one spelling, so that "Ann" can't pass for a second clerk beside "ann".

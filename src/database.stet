@@ -1,5 +1,6 @@
 // The tables.
 import server/db
+import server/session_sql
 
 pub type Migrations {}
 
@@ -13,5 +14,6 @@ pub Migrations is db.Schema {
       "create_clerk",
       "create table clerk (name text primary key, password_hash text not null)",
     ),
+    session_sql.create_table,
   ]
 }

@@ -3,7 +3,7 @@
 import json
 import keys { FakeKeys }
 import server/db { Schema }
-import server/scenarios { Reply, TestClient, as_user }
+import server/scenarios { Reply, TestClient, anonymous, as_user }
 import server/test_db
 import ./database
 import ./main
@@ -29,4 +29,24 @@ pub fn credentials(name: Str, password: Str) -> Text {
 
 pub fn add_clerk(name: Str) -> Reply {
   administrator().post("/clerks", credentials(name, password_of(name)))
+}
+
+pub fn try_sign_in(name: Str, password: Str) -> Reply {
+  anonymous().post("/session", credentials(name, password))
+}
+
+// Each call begins another session, as at another terminal.
+pub fn signed_in(name: Str) -> TestClient {
+  as_user(name).with_login(try_sign_in(name, password_of(name)))
+}
+
+pub fn new_clerk(name: Str) -> TestClient {
+  expect add_clerk(name).status() == 201
+  signed_in(name)
+}
+
+pub fn is_signed_in(client: TestClient) -> Bool {
+  status = client.get("/session").status()
+  expect status is 200 | 401
+  status == 200
 }

@@ -5,15 +5,20 @@ import cores
 import keys
 import settings
 import system
+import server/account
 import server/config
 import server/db { Db }
 import server/http
+import server/session
+import server/session_sql
 import ./access { Role }
 import ./clerks
 import ./database
+import ./sessions
 
 fn add_routes(edit router: http.Router<Text>) {
   clerks.add_routes(edit router)
+  sessions.add_routes(edit router)
   router.health("/healthz", () => true)
 }
 
@@ -31,6 +36,7 @@ fn main() {
 
   // Check the settings first, since a migration can't be undone.
   http_config.validate(host)
+  account.reserve_hash_memory()
 
   // Transactions behave as if they ran one at a time, across all copies of the server. So what a
   // handler has checked is still true when it commits.
@@ -40,7 +46,7 @@ fn main() {
   // Up to four cores serve requests. They share what's created above, and the database's
   // connections. Each has its own copy of anything that's created inside this call.
   cores.each(config.core_count(port), _ => {
-    with Db = opened {
+    with Db = opened, session.Sessions = session_sql.in_db() {
       http.serve(
         host,
         port,

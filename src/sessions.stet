@@ -1,0 +1,28 @@
+// Signing in and out.
+import json { Json }
+import server/account
+import server/http { Anyone, NoLimit, Request, Response }
+import server/session
+import server/verbs { Verbs }
+import ./access { Clerk, session_rules }
+
+pub fn add_routes(edit router: http.Router<Text>) {
+  router.read("GET /session", (clerk: Clerk) => Current { name: clerk.name })
+  router.write("DELETE /session", sign_out)
+
+  router.with(access.password_routes, group => { group.write("POST /session", sign_in) })
+}
+
+data Current is Json { name: Text }
+
+// `authenticate` slows down a guesser, so the route needs no limit of its own.
+fn sign_in(_: Anyone<NoLimit>, request: Request) -> Response {
+  name = account.text_in(request, "name").lower_ascii()
+  verified =
+    account.authenticate(request, name, account.password_in(request), access.find_credentials)
+  session.begin(request, verified, session_rules, http.empty(204))
+}
+
+fn sign_out(_: Clerk, request: Request) -> Response {
+  session.end_current(request, session_rules, http.empty(204))
+}
