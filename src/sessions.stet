@@ -1,8 +1,11 @@
 // Signing in and out.
+import error
 import json { Json }
 import server/account
+import server/db
 import server/http { Anyone, NoLimit, Request, Response }
 import server/session
+import server/session_sql
 import server/verbs { Verbs }
 import ./access { Clerk, session_rules }
 
@@ -10,7 +13,10 @@ pub fn add_routes(edit router: http.Router<Text>) {
   router.read("GET /session", (clerk: Clerk) => Current { name: clerk.name })
   router.write("DELETE /session", sign_out)
 
-  router.with(access.password_routes, group => { group.write("POST /session", sign_in) })
+  router.with(access.password_routes, group => {
+    group.write("POST /session", sign_in)
+    group.write("POST /session/end-others", end_others)
+  })
 }
 
 data Current is Json { name: Text }
@@ -25,4 +31,17 @@ fn sign_in(_: Anyone<NoLimit>, request: Request) -> Response {
 
 fn sign_out(_: Clerk, request: Request) -> Response {
   session.end_current(request, session_rules, http.empty(204))
+}
+
+// This asks for the password, so that whoever finds an abandoned session can't use it to sign the
+// real clerk out.
+fn end_others(clerk: Clerk, request: Request) {
+  password = account.password_in(request)
+  verified = account.authenticate(request, clerk.name, password, access.find_credentials)
+      // A 401 would tell the client that its session had ended.
+      catch error.Error { status: 401, .. } {
+    fail error.forbidden("That password is wrong.")
+  }
+
+  db.transaction(tx => session_sql.end_others(edit tx, request, verified, session_rules))
 }

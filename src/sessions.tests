@@ -1,5 +1,7 @@
+import json
 import keys
-import server/scenarios { anonymous, kill, start, wait }
+import tasks
+import server/scenarios { TestClient, anonymous, kill, start, wait }
 import ./desk { administrator, is_signed_in, new_clerk, signed_in, try_sign_in, with_server }
 
 with scenarios
@@ -62,5 +64,36 @@ test "a session outlasts a restart" {
     kill()
     start([])
     expect is_signed_in(ann)
+  })
+}
+
+fn end_others_from(client: TestClient, password: Str = "the password of ann") -> Int {
+  client.post("/session/end-others", json.object().put("password", password).finish()).status()
+}
+
+test "a clerk ends their other sessions, and nobody else's" {
+  with_server(() => {
+    (here, left_open, bo) =
+      (new_clerk("ann"), [signed_in("ann"), signed_in("ann")], new_clerk("bo"))
+    expect end_others_from(here) == 204
+    expect is_signed_in(here) and is_signed_in(bo)
+    expect left_open.all(client => not is_signed_in(client))
+  })
+}
+
+test "whoever finds an abandoned session can't end the clerk's others" {
+  with_server(() => {
+    (ann, finder) = (new_clerk("ann"), signed_in("ann"))
+    expect end_others_from(finder, "a wrong password") == 403
+    expect is_signed_in(ann)
+  })
+}
+
+test "if two sessions end each other at once, just one is left" {
+  with_server(() => {
+    clients = [new_clerk("ann"), signed_in("ann")]
+    statuses = tasks.map_index(2, i => end_others_from(clients[i]))
+    expect statuses.sorted() == [204, 401]
+    for i, client in clients { expect is_signed_in(client) == (statuses[i] == 204) }
   })
 }
