@@ -40,14 +40,14 @@ pub fn sign_in(request: http.SignInRequest, admin_token: keys.Key) -> auth.SignI
 }
 
 // A signed-in clerk. The administrator outranks clerks, but can't do their work.
-pub check Clerk { pub readonly name: Text }
+pub check Clerk { pub readonly name: Text, pub readonly owner: auth.Owner }
 
 pub Clerk is verbs.Caller<Text> {
   checks = ["clerk"]
 
   fn admit(take by: SignedIn<Text>, _given: (), edit _tx: verbs.NoDatabase) -> Clerk {
     if by.role != Int(Role.clerk) { fail error.forbidden("Only a clerk can do that.") }
-    Clerk { name: by.id }
+    Clerk { name: by.id, owner: by.owner() }
   }
 }
 
@@ -63,6 +63,8 @@ Clerks is tables.OfMember {
 pub fn all_clerks(administrator: Staff<Text>) -> sql.Writable<Clerks, sql.Everyone> {
   Clerks.whole().for_staff(administrator)
 }
+
+pub fn own_account(clerk: Clerk) -> sql.Writable<Clerks> { Clerks.writable(clerk.owner) }
 
 data Credentials is Row { name: Text, password_hash: Text }
 

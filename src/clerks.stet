@@ -5,10 +5,13 @@ import server/account
 import server/db
 import server/http { Created, Staff }
 import server/verbs { Verbs }
-import ./access
+import ./access { Clerk }
 
 pub fn add_routes(edit router: http.Router<Text>) {
-  router.with(access.password_routes, group => { group.write("POST /clerks", create_clerk) })
+  router.with(access.password_routes, group => {
+    group.write("POST /clerks", create_clerk)
+    group.write("PUT /password", change_password)
+  })
 }
 
 // A name has only one spelling, so that "Ann" can't pass for a second clerk beside "ann".
@@ -41,4 +44,26 @@ fn create_clerk(
   })
 
   Created(Added { name: added.user })
+}
+
+data PasswordChange is Json { old_password: account.Password, new_password: account.Password }
+
+// The administrator knows a clerk's first password, and could sign off in their name until it's
+// changed. A change ends all of the clerk's sessions, since each is tied to the password's hash.
+fn change_password(clerk: Clerk, request: http.Request, change: PasswordChange) {
+  _ = account.change_password_with_rules(
+    request,
+    clerk.owner,
+    change.old_password,
+    change.new_password,
+    account.PasswordRules {},
+    access.find_credentials,
+    (_, old_hash, new_hash) => db.transaction(tx => {
+      count = tx.execute_and_count("""
+        update {access.own_account(clerk)} set password_hash = {new_hash}
+        where password_hash = {old_hash}
+        """)
+      if count == 0 { fail error.conflict("The password has just been changed.") }
+    }),
+  )
 }

@@ -1,8 +1,12 @@
+import json
 import keys
 import tasks
-import server/scenarios { anonymous, as_user }
+import server/scenarios { TestClient, anonymous, as_user }
 import server/test_db
-import ./desk { add_clerk, administrator, credentials, with_server }
+import ./desk {
+  add_clerk, administrator, credentials, is_signed_in, new_clerk, password_of, try_sign_in,
+  with_server,
+}
 
 with scenarios
 with Keys, keys.KeyChecks = desk.server_keys()
@@ -36,5 +40,23 @@ test "a clerk needs a plain name and a sound password" {
 test "a name is given out once, even if it's asked for twice at once" {
   with_server(() => {
     expect tasks.map_index(2, _ => add_clerk("ann").status()).sorted() == [201, 409]
+  })
+}
+
+fn try_change(client: TestClient, old_password: Str, new_password: Str) -> Int {
+  body = json.object().put("old_password", old_password).put("new_password", new_password)
+  client.put("/password", body.finish()).status()
+}
+
+test "a new password ends the old one, and all of that clerk's sessions" {
+  with_server(() => {
+    (ann, left_open, bo) = (new_clerk("ann"), desk.signed_in("ann"), new_clerk("bo"))
+    expect try_change(ann, "a wrong password", "a new password") == 403
+    expect try_change(ann, password_of("ann"), "short") == 400
+    expect try_change(ann, password_of("ann"), "a new password") == 204
+
+    expect not is_signed_in(ann) and not is_signed_in(left_open) and is_signed_in(bo)
+    expect try_sign_in("ann", password_of("ann")).status() == 401
+    expect try_sign_in("ann", "a new password").status() == 204
   })
 }
