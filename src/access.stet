@@ -6,6 +6,7 @@ import keys
 import sql { Row }
 import server/auth
 import server/http { SignedIn, Staff }
+import server/row_ids
 import server/session
 import server/tables
 import server/verbs
@@ -73,3 +74,27 @@ pub fn find_credentials(name: Str) -> (Text, Text)? {
   clerk = try Clerks.whole().any_owner_lookup<Credentials>("name", name)
   (clerk.name, clerk.password_hash)
 }
+
+// It's one office, so every clerk sees every batch.
+pub type Batches {}
+
+Batches is tables.Shared {
+  name = "batch"
+  fixed = ["file_name", "uploaded_by", "uploaded_at", "line_count", "rejected_count"]
+}
+
+pub Batches is row_ids.Table {
+  Key = Int
+  fn column() -> row_ids.Column { Batches.whole().ids_in("id") }
+}
+
+pub type Lines {}
+
+Lines is tables.Shared {
+  name = "batch_line"
+  fixed = ["batch_id", "number", "text", "verdict", "problems"]
+}
+
+pub fn batches(_: Clerk) -> sql.Writable<Batches, sql.Everyone> { Batches.rows() }
+
+pub fn lines(_: Clerk) -> sql.Writable<Lines, sql.Everyone> { Lines.rows() }

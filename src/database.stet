@@ -1,5 +1,6 @@
 // The tables.
 import server/db
+import server/idempotency_sql
 import server/session_sql
 
 pub type Migrations {}
@@ -15,5 +16,25 @@ pub Migrations is db.Schema {
       "create table clerk (name text primary key, password_hash text not null)",
     ),
     session_sql.create_table,
+    idempotency_sql.create_table,
+    db.step(
+      "create_batch",
+      """
+        create table batch (
+          id bigserial primary key,
+          file_name text not null,
+          uploaded_by text not null references clerk,
+          uploaded_at timestamptz not null default now(),
+          line_count bigint not null check (line_count > 0),
+          rejected_count bigint not null check (rejected_count between 0 and line_count));
+        create table batch_line (
+          batch_id bigint not null references batch,
+          number bigint not null,
+          text text not null,
+          verdict text not null,
+          problems jsonb not null,
+          primary key (batch_id, number))
+        """,
+    ),
   ]
 }

@@ -2,6 +2,7 @@
 // and clock.
 import json
 import keys { FakeKeys }
+import multipart
 import server/db { Schema }
 import server/scenarios { Reply, TestClient, anonymous, as_user }
 import server/test_db
@@ -49,4 +50,21 @@ pub fn is_signed_in(client: TestClient) -> Bool {
   status = client.get("/session").status()
   expect status is 200 | 401
   status == 200
+}
+
+pub const good_line: Str = "123456782,000000012,5.00"
+
+pub fn post_form(client: TestClient, parts: [multipart.Part]) -> Reply {
+  form = multipart.encode(parts)
+  client.with_header("content-type", form.content_type)
+    .call_with_bytes("POST", "/batches", form.body)
+}
+
+pub fn upload(client: TestClient, file: [u8]) -> Reply {
+  post_form(client, [:file("file", "{client.name}'s batch.csv", "text/csv", file)])
+}
+
+// Uploads a file, and returns the new batch's path.
+pub fn new_batch(client: TestClient, file: [u8]) -> Text {
+  "/batches/{upload(client, file).int_at("batch.id")}"
 }

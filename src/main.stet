@@ -12,6 +12,7 @@ import server/http
 import server/session
 import server/session_sql
 import ./access { Role }
+import ./batches
 import ./clerks
 import ./database
 import ./sessions
@@ -19,6 +20,7 @@ import ./sessions
 fn add_routes(edit router: http.Router<Text>) {
   clerks.add_routes(edit router)
   sessions.add_routes(edit router)
+  batches.add_routes(edit router)
   router.health("/healthz", () => true)
 }
 

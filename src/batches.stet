@@ -1,0 +1,79 @@
+// The routes for batches.
+import error
+import json { Json }
+import multipart
+import sql { Row }
+import server/db { Tx }
+import server/http { Created }
+import server/row
+import server/row_ids { Id }
+import server/verbs { Verbs }
+import ./access { Batches, Clerk }
+import ./batch { Batch }
+import ./batch_file { Line }
+import ./transfer { Problem, Verdict }
+
+// Room for the most lines that a file may have, at 40 bytes each.
+const max_upload_bytes = 4 << 20
+
+pub fn add_routes(edit router: http.Router<Text>) {
+  // These handle all of a batch's lines at once.
+  router.with(http.Options { cpu: 3s }, whole_batch => {
+    whole_batch.with(http.Options { max_body: max_upload_bytes }, group => {
+      group.change("POST /batches", upload)
+    })
+
+    whole_batch.query("GET /batches/:id", show)
+  })
+}
+
+data Report is Json { batch: Batch, lines: List<Line> }
+Report is row_ids.Searchable { skip lines }  // They last as long as their batch.
+
+data StoredLine is Row {
+  batch_id: Id<Batches>,
+  number: Int,
+  text: Text,
+  verdict: Verdict,
+  problems: json.AsText<List<Problem>>,
+}
+
+fn StoredLine.of(batch_id: Id<Batches>, line: Line) -> StoredLine {
+  Line { number, text, verdict, problems } = line
+  StoredLine { batch_id, number, text, verdict, problems: json.AsText(problems) }
+}
+
+fn StoredLine.line(self) -> Line {
+  Line { number: @number, text: @text, verdict: @verdict, problems: @problems.value }
+}
+
+fn upload(clerk: Clerk, edit tx: Tx, form: multipart.Form) -> Created<Report> {
+  // A second file is refused, so that nobody takes it to have been checked.
+  [file] = form.files else fail error.bad_request("Send exactly one file.", code: "not_one_file")
+  lines = batch_file.read(file.content) catch e { fail unreadable(e) }
+  rejected_count = lines.count(line => line.verdict is not :accepted)
+
+  added = row.required(tx.execute_one<Batch>("""
+    insert into {access.batches(clerk)} (file_name, uploaded_by, line_count, rejected_count)
+    values ({file.header.client_file_name}, {clerk.name}, {lines.size}, {rejected_count})
+    returning *
+    """))
+  _ = tx.insert_all(access.lines(clerk), lines.map(line => StoredLine.of(added.id, line)))
+  Created(Report { batch: added, lines })
+}
+
+fn unreadable(why: batch_file.Unreadable) -> error.Error {
+  match why {
+    :empty => error.bad_request("The file is empty.", code: "{why}")
+    :not_text => error.bad_request("The file isn't UTF-8 text.", code: "{why}")
+    :too_many_lines =>
+      error.new(413, "The file has over {batch_file.max_lines} lines.", code: "{why}")
+  }
+}
+
+fn show(clerk: Clerk, edit tx: Tx, id: Id<Batches>) -> Report {
+  found = error.found(tx.find<Batch>(access.batches(clerk), id))
+  lines =
+    tx.all<StoredLine>("select * from {access.lines(clerk)} where batch_id = {id} order by number")
+  Report { batch: found, lines: lines.map(stored => stored.line()) }
+}
