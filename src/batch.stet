@@ -1,14 +1,34 @@
-// A stored batch, without its lines.
+// A stored batch, without its lines, and who may sign it off.
 import json { Json }
 import sql { Row }
 import server/row_ids { Id }
 import ./access { Batches }
 
+// A batch is accepted if all of its lines are, and ready once a second clerk has signed it off.
+pub type Status = rejected | accepted | ready
+pub Status is Json
+pub Status is Row
+
 pub data Batch is Json, Row {
   id: Id<Batches>,
+  status: Status,  // The database works this out from the other columns.
   file_name: Text,
   uploaded_by: Text,
   uploaded_at: Moment,
   line_count: Int,
   rejected_count: Int,
+  signed_off_by: Text?,
+  signed_off_at: Moment?,
+}
+
+pub type Refusal = has_rejected_lines | already_ready | own_batch
+
+pub fn Batch.sign_off_refusal(self, clerk_name: Str) -> Refusal? {
+  claim (result is none) == (@status is :accepted and clerk_name != @uploaded_by)
+
+  match @status {
+    :rejected => :has_rejected_lines
+    :ready => :already_ready
+    :accepted => if clerk_name == @uploaded_by { :own_batch } else { none }
+  }
 }

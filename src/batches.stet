@@ -25,6 +25,8 @@ pub fn add_routes(edit router: http.Router<Text>) {
 
     whole_batch.query("GET /batches/:id", show)
   })
+
+  router.change("POST /batches/:id/sign-off", sign_off)
 }
 
 data Report is Json { batch: Batch, lines: List<Line> }
@@ -76,4 +78,27 @@ fn show(clerk: Clerk, edit tx: Tx, id: Id<Batches>) -> Report {
   lines =
     tx.all<StoredLine>("select * from {access.lines(clerk)} where batch_id = {id} order by number")
   Report { batch: found, lines: lines.map(stored => stored.line()) }
+}
+
+fn sign_off(clerk: Clerk, edit tx: Tx, id: Id<Batches>) -> Batch {
+  found = error.found(tx.find_for_update<Batch>(access.batches(clerk), id))
+  if found.sign_off_refusal(clerk.name) is some(why) { fail refused(why) }
+  mark_ready(edit tx, clerk, found)
+}
+
+fn mark_ready(edit tx: Tx, signer: Clerk, marked: Batch) -> Batch {
+  proved require signer.name != marked.uploaded_by and marked.status is :accepted
+
+  row.required(tx.execute_one<Batch>("""
+    update {access.batches(signer)} set signed_off_by = {signer.name}, signed_off_at = now()
+    where id = {marked.id} returning *
+    """))
+}
+
+fn refused(why: batch.Refusal) -> error.Error {
+  match why {
+    :has_rejected_lines => error.conflict("The batch has rejected lines.", code: "{why}")
+    :already_ready => error.conflict("The batch is already ready.", code: "{why}")
+    :own_batch => error.forbidden("A second clerk has to sign off your batch.", code: "{why}")
+  }
 }

@@ -1,5 +1,6 @@
 // The tables.
 import server/db
+import server/db_rules
 import server/idempotency_sql
 import server/session_sql
 
@@ -36,5 +37,21 @@ pub Migrations is db.Schema {
           primary key (batch_id, number))
         """,
     ),
+    db.step(
+      "add_sign_off",
+      """
+        alter table batch
+          add signed_off_by text references clerk,
+          add signed_off_at timestamptz,
+          add constraint sign_off_is_dated check ((signed_off_by is null) = (signed_off_at is null)),
+          add constraint signed_off_by_second_clerk check (signed_off_by <> uploaded_by),
+          add constraint signed_off_only_if_accepted check (signed_off_by is null or rejected_count = 0);
+        alter table batch add status text not null generated always as (
+          case when signed_off_by is not null then 'ready'
+            when rejected_count = 0 then 'accepted'
+            else 'rejected' end) stored
+        """,
+    ),
+    db_rules.on_update("sign_off_is_final", "batch", "old.signed_off_by is null"),
   ]
 }

@@ -1,0 +1,94 @@
+import keys
+import tasks
+import server/db
+import server/scenarios { Reply, TestClient, anonymous }
+import server/test_db
+import ./desk { administrator, good_line, new_batch, new_clerk, signed_in, with_server }
+
+with scenarios
+with Keys, keys.KeyChecks = desk.server_keys()
+
+fn try_sign_off(client: TestClient, path: Str) -> Reply { client.post("{path}/sign-off", "") }
+
+fn status_of(client: TestClient, path: Str) -> Text { client.get(path).text_at("batch.status") }
+
+test "a second clerk marks an accepted batch ready, and no other" {
+  with_server(() => {
+    (ann, bo) = (new_clerk("ann"), new_clerk("bo"))
+    (path, other) = (new_batch(ann, good_line), new_batch(ann, good_line))
+    expect status_of(ann, path) == "accepted"
+
+    reply = try_sign_off(bo, path)
+    expect reply.status() == 200 and reply.text_at("signed_off_by") == "bo"
+    expect status_of(ann, path) == "ready" and status_of(ann, other) == "accepted"
+    expect try_sign_off(bo, path).text_at("code") == "already_ready"
+    expect try_sign_off(bo, "/batches/999").status() == 404
+  })
+}
+
+test "the uploader can't sign off from any session, and nor can someone who isn't a clerk" {
+  with_server(() => {
+    ann = new_clerk("ann")
+    path = new_batch(ann, good_line)
+    shouting = scenarios.as_user("ANN").with_login(desk.try_sign_in("ANN", desk.password_of("ann")))
+    for client in [ann, signed_in("ann"), shouting] {
+      reply = try_sign_off(client, path)
+      expect reply.status() == 403 and reply.text_at("code") == "own_batch"
+    }
+
+    expect try_sign_off(administrator(), path).status() == 403
+    expect try_sign_off(anonymous(), path).status() == 401
+    expect status_of(ann, path) == "accepted"
+  })
+}
+
+test "a batch with one rejected line can't be signed off" {
+  with_server(() => {
+    (ann, bo) = (new_clerk("ann"), new_clerk("bo"))
+    for line in ["123456789,000000012,5.00", "000000050,000000012,5.00", "a malformed line"] {
+      path = new_batch(ann, "{good_line}\n{line}")
+      reply = try_sign_off(bo, path)
+      expect reply.status() == 409 and reply.text_at("code") == "has_rejected_lines"
+      expect status_of(bo, path) == "rejected"
+    }
+  })
+}
+
+test "when the uploader and two others sign off at once, one of the others gets it" {
+  with_server(() => {
+    clerks = [new_clerk("ann"), new_clerk("bo"), new_clerk("cy")]
+    path = new_batch(clerks[0], good_line)
+    statuses = tasks.map_index(3, i => try_sign_off(clerks[i], path).status())
+    expect statuses[0] is 403 | 409 and statuses[1..].sorted() == [200, 409]
+
+    winner = if statuses[1] == 200 { "bo" } else { "cy" }
+    expect clerks[0].get(path).text_at("batch.signed_off_by") == winner
+  })
+}
+
+fn can_write_sign_off(id: Int, name: Str) -> Bool {
+  with db.Pool = db.new_pool(), db.Db = test_db.of_scene() {
+    db.transaction(tx => {
+      tx.must_change(
+        "update batch set signed_off_by = {name}, signed_off_at = now() where id = {id}"
+      )
+    }) catch _ {
+      return false
+    }
+  }
+
+  true
+}
+
+test "the database itself refuses a sign-off that breaks a rule" {
+  with_server(() => {
+    ann = new_clerk("ann")
+    _ = (desk.add_clerk("bo"), desk.add_clerk("cy"))
+    accepted = desk.upload(ann, good_line).int_at("batch.id")
+    rejected = desk.upload(ann, "a malformed line").int_at("batch.id")
+    expect not can_write_sign_off(accepted, "ann")
+    expect not can_write_sign_off(rejected, "bo")
+    expect can_write_sign_off(accepted, "bo")
+    expect not can_write_sign_off(accepted, "cy")
+  })
+}
