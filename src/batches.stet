@@ -7,10 +7,12 @@ import server/db { Tx }
 import server/http { Created }
 import server/row
 import server/row_ids { Id }
+import server/sheets
 import server/verbs { Verbs }
-import ./access { Batches, Clerk }
+import ./access { Batches, Clerk, Lines }
 import ./batch { Batch }
 import ./batch_file { Line }
+import ./rejects
 import ./transfer { Problem, Verdict }
 
 // Room for the most lines that a file may have, at 40 bytes each.
@@ -24,6 +26,7 @@ pub fn add_routes(edit router: http.Router<Text>) {
     })
 
     whole_batch.query("GET /batches/:id", show)
+    whole_batch.query("GET /batches/:id/rejected.csv", download_rejected)
   })
 
   router.change("POST /batches/:id/sign-off", sign_off)
@@ -75,9 +78,18 @@ fn unreadable(why: batch_file.Unreadable) -> error.Error {
 
 fn show(clerk: Clerk, edit tx: Tx, id: Id<Batches>) -> Report {
   found = error.found(tx.find<Batch>(access.batches(clerk), id))
-  lines =
-    tx.all<StoredLine>("select * from {access.lines(clerk)} where batch_id = {id} order by number")
-  Report { batch: found, lines: lines.map(stored => stored.line()) }
+  Report { batch: found, lines: read_lines(edit tx, access.lines(clerk).read_only(), found) }
+}
+
+fn download_rejected(clerk: Clerk, edit tx: Tx, id: Id<Batches>) -> http.Response {
+  found = error.found(tx.find<Batch>(access.batches(clerk), id))
+  rejected = access.lines(clerk).read_only().where("verdict <> {Verdict.accepted}")
+  sheets.download("batch-{id}-rejected.csv", rejects.sheet(read_lines(edit tx, rejected, found)))
+}
+
+fn read_lines(edit tx: Tx, rows: sql.Rows<Lines>, of: Batch) -> List<Line> {
+  tx.all<StoredLine>("select * from {rows} where batch_id = {of.id} order by number")
+    .map(stored => stored.line())
 }
 
 fn sign_off(clerk: Clerk, edit tx: Tx, id: Id<Batches>) -> Batch {
