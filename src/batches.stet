@@ -5,12 +5,13 @@ import multipart
 import sql { Row }
 import server/db { Tx }
 import server/http { Created }
+import server/owned
 import server/row
 import server/row_ids { Id }
 import server/sheets
 import server/verbs { Verbs }
 import ./access { Batches, Clerk, Lines }
-import ./batch { Batch }
+import ./batch { Batch, Status }
 import ./batch_file { Line }
 import ./rejects
 import ./transfer { Problem, Verdict }
@@ -29,6 +30,7 @@ pub fn add_routes(edit router: http.Router<Text>) {
     whole_batch.query("GET /batches/:id/rejected.csv", download_rejected)
   })
 
+  router.read("GET /batches", list)
   router.change("POST /batches/:id/sign-off", sign_off)
 }
 
@@ -74,6 +76,14 @@ fn unreadable(why: batch_file.Unreadable) -> error.Error {
     :too_many_lines =>
       error.new(413, "The file has over {batch_file.max_lines} lines.", code: "{why}")
   }
+}
+
+data Filter is http.Query { status: Status? = none }
+
+fn list(clerk: Clerk, filter: Filter, paging: owned.Wanted<100>) -> db.Page<Batch> {
+  var rows = access.batches(clerk).read_only()
+  if filter.status is some(status) { rows = rows.where("status = {status}") }
+  db.page<Batch>(rows, "id desc", paging.page())
 }
 
 fn show(clerk: Clerk, edit tx: Tx, id: Id<Batches>) -> Report {

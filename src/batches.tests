@@ -83,3 +83,22 @@ test "an upload that's retried under one key is stored once and whole, whatever 
     expect test_db.rows("select number from batch_line").size == 2
   })
 }
+
+test "batches are listed newest first, a page at a time, and by status" {
+  with_server(() => {
+    (ann, bo) = (new_clerk("ann"), new_clerk("bo"))
+    paths = [good_line, "a malformed line", good_line].map(file => new_batch(ann, file))
+    expect bo.post("{paths[0]}/sign-off", "").status() == 200
+
+    first = bo.get("/batches?limit=2")
+    expect first.int_at("items.0.id") == 3 and first.int_at("items.1.id") == 2
+    expect bo.get("/batches?after={first.text_at("next")}").int_at("items.0.id") == 1
+
+    for (status, id) in [("ready", 1), ("rejected", 2), ("accepted", 3)] {
+      page = bo.get("/batches?status={status}")
+      expect page.int_at("items.size") == 1 and page.int_at("items.0.id") == id
+    }
+
+    expect bo.get("/batches?status=lost").status() == 400
+  })
+}

@@ -53,5 +53,6 @@ pub Migrations is db.Schema {
         """,
     ),
     db_rules.on_update("sign_off_is_final", "batch", "old.signed_off_by is null"),
+    db.step("index_batch_status", "create index batch_by_status on batch (status, id)"),
   ]
 }
