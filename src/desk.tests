@@ -55,7 +55,7 @@ pub fn is_signed_in(client: TestClient) -> Bool {
 pub const good_line: Str = "123456782,000000012,5.00"
 
 pub fn post_form(client: TestClient, parts: [multipart.Part]) -> Reply {
-  form = multipart.encode(parts)
+  form = multipart.encode(parts) catch _ { panic("a test gives its parts plain names") }
   client.with_header("content-type", form.content_type)
     .call_with_bytes("POST", "/batches", form.body)
 }

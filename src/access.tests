@@ -1,0 +1,30 @@
+import keys
+import server/access_test { Customer }
+import server/scenarios
+import server/test_db
+import ./desk { administrator, good_line, new_batch, new_clerk, with_server }
+
+with scenarios
+with Keys, keys.KeyChecks = desk.server_keys()
+
+fn set_up_pair(name: Str) -> Customer {
+  (uploader, signer) = (new_clerk(name), new_clerk("{name}-second"))
+  _ = new_batch(uploader, "a malformed line from {name}")
+  _ = new_batch(uploader, good_line)
+  _ = signer.post("{new_batch(uploader, good_line)}/sign-off", "")
+  _ = signer.get("/batches?after={signer.get("/batches?limit=1").text_at("next")}")
+
+  Customer {
+    people: [uploader, signer],
+    staff: [administrator()],
+    staff_only: ["/clerks"],
+    refused: [(administrator(), "/batches/*")],
+    never_sees: [([uploader, signer], "select password_hash from clerk")],
+  }
+}
+
+// This finds each route by itself, including any that are added later.
+test "each route keeps to the roles" {
+  set_time_limit(5m)
+  access_test.run(with_server, set_up_pair, read_rows: test_db.rows, [:shared("/batches/*")])
+}
