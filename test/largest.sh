@@ -1,0 +1,63 @@
+#!/bin/sh
+# Runs the largest files that the limits allow through the built server.
+set -e
+
+export ADMIN_TOKEN=a-token-for-this-script
+"$PROGRAM" &
+server=$!
+trap 'kill $server; wait $server' EXIT
+curl -sf --retry 60 --retry-delay 1 --retry-all-errors "$URL/healthz" > /dev/null
+
+# call STATUS CLERK PATH [ARGUMENTS]: makes a request, checks its status and saves its body in `reply`.
+call() {
+  wanted=$1 jar=$2.cookies path=$3
+  shift 3
+  got=$(curl -s -o reply -w '%{http_code} %{time_total}s %{size_download} bytes' -b "$jar" -c "$jar" "$URL$path" "$@")
+  echo "$path: $got"
+  [ "${got%% *}" = "$wanted" ] || { head -c 300 reply; exit 1; }
+}
+
+# has COUNT TEXT: checks how many times the last reply has the text.
+has() {
+  got=$(grep -aoF "$2" reply | wc -l)
+  [ "$got" -eq "$1" ] || { echo "expected $1 of $2, but found $got"; exit 1; }
+}
+
+for name in ann bo; do
+  credentials="{\"name\": \"$name\", \"password\": \"the password of $name\"}"
+  call 201 administrator /clerks --json "$credentials" -H "Authorization: Bearer $ADMIN_TOKEN"
+  call 204 "$name" /session --json "$credentials"
+done
+
+# The most lines, all accepted.
+yes 123456782,000000012,12345678901234567.00 | head -n 100000 > accepted.csv
+call 201 ann /batches -F file=@accepted.csv
+has 100000 '"verdict":"accepted"'
+call 403 ann /batches/1/sign-off -X POST
+call 200 bo /batches/1/sign-off -X POST
+has 1 '"status":"ready"'
+
+# The most lines, each with three problems and with bytes that JSON has to escape.
+yes "213456782,000000019,$(printf '\001%.0s' $(seq 20))" | head -n 100000 > rejected.csv
+call 201 ann /batches -F file=@rejected.csv
+has 200000 '"expected_digit"'
+call 200 bo /batches/2
+has 100000 '"verdict":"malformed"'
+call 200 bo /batches/2/rejected.csv
+has 100000 '213456782,000000019,'
+
+# The longest line.
+head -c 4190000 /dev/zero | tr '\0' , > commas.csv
+call 201 ann /batches -F file=@commas.csv
+call 200 bo /batches/3
+call 200 bo /batches/3/rejected.csv
+has 1 malformed
+
+# Too many lines, and too many bytes.
+head -c 4190000 /dev/zero | tr '\0' '\n' > blank.csv
+call 413 ann /batches -F file=@blank.csv
+has 1 too_many_lines
+cat commas.csv commas.csv > large.csv
+call 413 ann /batches -F file=@large.csv
+call 200 bo /batches
+has 3 '"uploaded_by":"ann"'
