@@ -5,7 +5,8 @@
 - **What's in a batch file?** SPEC.md doesn't say. Each line is `from,to,amount`, with no header.
 - **Is a batch with some rejected lines "accepted"?** It's taken not to be, so it can never be ready, and the branch sends a new file.
 - **Which verdict does a remainder-ten account get?** A bad check digit, with no expected digit, since no digit would do.
-- **Who makes clerks?** An administrator, who isn't a clerk and can't reach batches. They're trusted to give each person one account, since the service can't tell that two accounts are one person.
+- **May the sheet mark a line as text?** It puts a `'` before uploaded text that a spreadsheet would run as a formula or turn into a number, since that would drop leading zeros and show another account. This is taken to keep rule 3, as no uploaded character is changed or lost. The JSON has no such marks.
+- **Who makes clerks?** An administrator, who isn't a clerk and can't reach batches. They're trusted to give each person one account, since the service can't tell that two accounts are one person. SPEC.md has no way to remove a clerk or reset a forgotten password, so there's none.
 
 ## Rules that must always hold
 1. An account number whose check digit would come out as ten is never accepted, whatever its last digit is.
@@ -14,3 +15,15 @@
 4. A batch is never marked ready by the clerk who uploaded it.
 5. A batch with a rejected line is never ready.
 6. Once my session has gone idle, or I've ended it, nobody can use it.
+
+## Other rules
+- Every clerk sees every batch. A batch can't be edited or deleted.
+- A line ends at LF or CR LF. The line ending, and a byte-order mark at the start of the file, aren't part of its text.
+- A blank line, a header, and a field with quotes or spaces around it are malformed.
+- A file that's empty, isn't UTF-8 or has a NUL is refused whole, and so is a form with several files.
+- Any nine digits that pass the check are an account, even 000000000, and a transfer may be from an account to itself.
+- A file that's uploaded twice makes two batches, unless both requests have the same `idempotency-key` header.
+- A clerk's name is 1 to 64 lower-case letters, digits, dots, underscores or hyphens. Signing in ignores its case.
+- A password has at least 8 characters, and isn't a common one or, when a clerk is added, their name.
+- The administrator chooses a clerk's first password, and nothing forces the clerk to change it.
+- A clerk can have 20 sessions. Another ends the one that was used least recently.
