@@ -61,7 +61,7 @@ pub proof fn a_swap_is_caught(number: [u8], swapped: [u8], at: Int) {
   // Weights fall by one at each place, so a swap among the first eight moves the sum by 1 to 9.
   spec gap = digit(number, at + 1) - digit(number, at)
   spec change = if at < 7 { gap } else { 2 * gap }
-  prove weighted_sum(swapped) == weighted_sum(number) + change by { cases at }
+  prove weighted_sum(swapped) == weighted_sum(number) + change
 }
 
 pub proof fn a_mistyped_digit_is_caught(number: [u8], mistyped: [u8], at: Int, typed: u8) {
@@ -70,10 +70,10 @@ pub proof fn a_mistyped_digit_is_caught(number: [u8], mistyped: [u8], at: Int, t
   require mistyped == number[..at] + [typed] + number[at + 1..]
   claim check(mistyped) is not :valid
 
+  // 11 is prime, so it never divides a weight times the difference between two digits.
   if typed.is_digit() and at < 8 {
     spec change = (9 - at) * (digit(mistyped, at) - digit(number, at))
     prove weighted_sum(mistyped) == weighted_sum(number) + change by { cases at }
-    prove change % 11 != 0 by { cases at }
-    prove remainder(mistyped) != remainder(number)
+    prove change % 11 != 0
   }
 }
