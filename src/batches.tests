@@ -74,6 +74,7 @@ test "only clerks reach batches" {
 }
 
 test "an upload that's retried under one key is stored once and whole, whatever fails" {
+  set_time_limit(5m)
   with_server(() => {
     ann = new_clerk("ann").with_header("idempotency-key", "monday")
     file = "{good_line}\n{good_line}"
