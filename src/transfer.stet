@@ -65,6 +65,8 @@ fn account_problem(field: Field, number: Str) -> Problem? {
 
 // Both decimal places are required, so a file that's cut off inside an amount doesn't pass.
 fn is_amount(text: [u8]) -> Bool {
+  claim result == is_sound_amount(text)
+
   (units, fraction) = text.cut('.')
   cents = fraction else return false
   is_digits(units) and is_digits(cents) and cents.size == 2 and text.any(byte => byte is '1'..='9')
@@ -79,5 +81,14 @@ pub spec fn is_sound(line: [u8]) -> Bool {
     and line[9] == ','
     and account_number.is_valid(line[10..19])
     and line[19] == ','
-    and is_amount(line[20..])
+    and is_sound_amount(line[20..])
+}
+
+// The third byte from the end is a point, and the rest are digits, which aren't all zeros.
+spec fn is_sound_amount(text: [u8]) -> Bool {
+  text.size >= 4
+    and every at, byte in text {
+      if at == text.size - 3 { byte == '.' } else { '0' <= byte <= '9' }
+    }
+    and any byte in text { '1' <= byte <= '9' }
 }
