@@ -27,7 +27,7 @@ pub fn check(number: [u8]) -> Check {
 
 // ## The scheme, stated apart from the code
 
-spec fn is_nine_digits(number: [u8]) -> Bool {
+pub spec fn is_nine_digits(number: [u8]) -> Bool {
   number.size == 9 and every byte in number { '0' <= byte <= '9' }
 }
 
@@ -39,7 +39,7 @@ spec fn weighted_sum(number: [u8]) -> Int {
   left + right
 }
 
-spec fn remainder(number: [u8]) -> Int { weighted_sum(number) % 11 }
+pub spec fn remainder(number: [u8]) -> Int { weighted_sum(number) % 11 }
 
 pub spec fn is_valid(number: [u8]) -> Bool {
   is_nine_digits(number) and digit(number, 8) == remainder(number)

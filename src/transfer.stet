@@ -25,6 +25,7 @@ pub data Problem is Json { field: Field, reason: Reason, expected_digit: Digit? 
 // Returns all that's wrong with the line, so that the branch can mend it in one go.
 pub fn problems(line: Str) -> List<Problem> {
   claim result.is_empty() == is_sound(line)
+  claim result == problems_of(line)
 
   (from, rest) = line.cut(',')
   (to, last) = (rest else return wrong_shape()).cut(',')
@@ -74,6 +75,8 @@ fn is_amount(text: [u8]) -> Bool {
 
 fn is_digits(text: [u8]) -> Bool { not text.is_empty() and text.all(byte => byte.is_digit()) }
 
+// ## The rules for a line, stated apart from the code
+
 // What an accepted line looks like, stated by position and not by splitting it.
 pub spec fn is_sound(line: [u8]) -> Bool {
   line.size >= 20
@@ -91,4 +94,40 @@ spec fn is_sound_amount(text: [u8]) -> Bool {
       if at == text.size - 3 { byte == '.' } else { '0' <= byte <= '9' }
     }
     and any byte in text { '1' <= byte <= '9' }
+}
+
+// All that a clerk is told about a line, from left to right.
+pub spec fn problems_of(line: [u8]) -> [Problem] {
+  [from, to, amount] =
+    line.parts(',') else return [Problem { field: :line, reason: :not_three_fields }]
+
+  accounts = problems_of_account(:from, from) + problems_of_account(:to, to)
+  if is_sound_amount(amount) { return accounts }
+  accounts + [Problem { field: :amount, reason: :not_an_amount }]
+}
+
+spec fn problems_of_account(field: Field, number: [u8]) -> [Problem] {
+  if account_number.is_valid(number) { return [] }
+  if not account_number.is_nine_digits(number) {
+    return [Problem { field, reason: :not_nine_digits }]
+  }
+
+  match Digit.of(account_number.remainder(number)) {
+    some(digit) => [Problem { field, reason: :wrong_check_digit, expected_digit: digit }]
+    none => [Problem { field, reason: :remainder_ten }]
+  }
+}
+
+// ## What a clerk must never be told
+
+// The branch isn't sent to look at a good account, and a digit that it's given does fit the
+// account.
+pub proof fn a_blamed_account_is_at_fault(line: Str, problem: Problem, number: [u8]) {
+  require problems(line).has(problem)
+  require line.parts(',') is [from, to, _]
+    and ((problem.field is :from and number == from) or (problem.field is :to and number == to))
+  claim not account_number.is_valid(number)
+  claim if problem.expected_digit is some(digit) {
+    number.size == 9 and account_number.is_valid(number[..8] + [u8('0' + digit)])
+  }
 }
