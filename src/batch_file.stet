@@ -40,13 +40,12 @@ pub fn read(file: [u8]) -> List<Line> {
   lines
 }
 
-// Every line is there, in order and unchanged, with its own problems, and just the sound ones are
-// accepted.
+// Every line is there, in order and unchanged, with its own verdict and problems.
 spec fn are_judged(lines: [Line], uploaded: [Str]) -> Bool {
   lines.size == uploaded.size and every index, line in lines {
     line.number == index + 1
       and line.text == uploaded[index]
+      and line.verdict == transfer.verdict_of(uploaded[index])
       and line.problems == transfer.problems_of(uploaded[index])
-      and (line.verdict is :accepted) == transfer.is_sound(uploaded[index])
   }
 }

@@ -26,6 +26,7 @@ pub data Problem is Json { field: Field, reason: Reason, expected_digit: Digit? 
 pub fn problems(line: Str) -> List<Problem> {
   claim result.is_empty() == is_sound(line)
   claim result == problems_of(line)
+  claim result.any(problem => problem.reason.is_malformed) == not is_well_formed(line)
 
   (from, rest) = line.cut(',')
   (to, last) = (rest else return wrong_shape()).cut(',')
@@ -44,6 +45,7 @@ pub fn problems(line: Str) -> List<Problem> {
 
 pub fn verdict(found: [Problem]) -> Verdict {
   claim (result is :accepted) == found.is_empty()
+  claim (result is :malformed) == found.any(problem => problem.reason.is_malformed)
 
   if found.is_empty() { return :accepted }
   if found.any(problem => problem.reason.is_malformed) { :malformed } else { :bad_check_digit }
@@ -77,14 +79,31 @@ fn is_digits(text: [u8]) -> Bool { not text.is_empty() and text.all(byte => byte
 
 // ## The rules for a line, stated apart from the code
 
-// What an accepted line looks like, stated by position and not by splitting it.
-pub spec fn is_sound(line: [u8]) -> Bool {
+pub spec fn verdict_of(line: [u8]) -> Verdict {
+  if is_sound(line) {
+    :accepted
+  } else if is_well_formed(line) {
+    :bad_check_digit
+  } else {
+    :malformed
+  }
+}
+
+// What a line looks like, whatever its check digits are. It's stated by position and not by
+// splitting it.
+spec fn is_well_formed(line: [u8]) -> Bool {
   line.size >= 20
-    and account_number.is_valid(line[..9])
+    and account_number.is_nine_digits(line[..9])
     and line[9] == ','
-    and account_number.is_valid(line[10..19])
+    and account_number.is_nine_digits(line[10..19])
     and line[19] == ','
     and is_sound_amount(line[20..])
+}
+
+spec fn is_sound(line: [u8]) -> Bool {
+  is_well_formed(line)
+    and account_number.is_valid(line[..9])
+    and account_number.is_valid(line[10..19])
 }
 
 // The third byte from the end is a point, and the rest are digits, which aren't all zeros.
