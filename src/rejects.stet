@@ -4,6 +4,18 @@ import ./batch_file { Line }
 import ./transfer { Problem }
 
 pub fn sheet(rejected: [Line]) -> csv.Writer {
+  // After the heading, each line gets one row, in order.
+  claim csv.Writer.write_row.calls.size == 1 + rejected.size
+  claim before csv.Writer.write_row(_, cells) {
+    csv.Writer.write_row.calls.size == 0
+      or (rejected.get(csv.Writer.write_row.calls.size - 1) is some(line)
+        and cells.size == 4
+        and cells[0] == "{line.number}"
+        and cells[1] == line.text
+        and cells[2] == line.verdict.name
+        and cells[3] == line.problems.map(describe).join(" "))
+  }
+
   // As :words, an uploaded line gets a ' wherever a spreadsheet would run it as a formula, or take
   // it for a number and drop its leading zeros or round it.
   var writer = csv.Writer.for_people(',', [:general, :words, :words, :words])
@@ -17,6 +29,12 @@ pub fn sheet(rejected: [Line]) -> csv.Writer {
 }
 
 fn describe(problem: Problem) -> Text {
+  claim if problem.field is :from { result.starts_with("The from account ") }
+  claim if problem.field is :to { result.starts_with("The to account ") }
+  claim if problem.expected_digit is some(digit) {
+    result.ends_with("(expected check digit {digit}).")
+  }
+
   subject = match problem.field {
     :line => "The line"
     :from => "The from account"
