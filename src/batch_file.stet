@@ -41,7 +41,7 @@ pub fn read(file: [u8]) -> List<Line> {
 }
 
 // Every line is there, in order and unchanged, with its own verdict and problems.
-spec fn are_judged(lines: [Line], uploaded: [Str]) -> Bool {
+pub spec fn are_judged(lines: [Line], uploaded: [Str]) -> Bool {
   lines.size == uploaded.size and every index, line in lines {
     line.number == index + 1
       and line.text == uploaded[index]

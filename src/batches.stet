@@ -51,10 +51,27 @@ fn StoredLine.of(batch_id: Id<Batches>, line: Line) -> StoredLine {
 }
 
 fn StoredLine.line(self) -> Line {
+  claim result.number == @number and result.text == @text
+  claim result.verdict == @verdict and result.problems == @problems.value
+
   Line { number: @number, text: @text, verdict: @verdict, problems: @problems.value }
 }
 
 fn upload(clerk: Clerk, edit tx: Tx, form: multipart.Form) -> Created<Report> {
+  // The reply has the uploaded file's own lines, and those are what's sent to the database.
+  claim if succeeds {
+    form.files is [sent]
+      and sent.content.utf8() is some(text)
+      and batch_file.are_judged(result.value.lines, text.lines())
+  }
+
+  claim if succeeds {
+    any Tx.insert_all<Lines, sql.Everyone, StoredLine>(_, _, items, _) returned _ {
+      items.map(stored => stored.line()) == result.value.lines
+        and every stored in items { stored.batch_id == result.value.batch.id }
+    }
+  }
+
   // A second file is refused, so that nobody takes it to have been checked.
   [file] = form.files else fail error.bad_request("Send exactly one file.", code: "not_one_file")
   lines = batch_file.read(file.content) catch e { fail unreadable(e) }
@@ -87,17 +104,29 @@ fn list(clerk: Clerk, filter: Filter, paging: owned.Wanted<100>) -> db.Page<Batc
 }
 
 fn show(clerk: Clerk, edit tx: Tx, id: Id<Batches>) -> Report {
+  claim if succeeds {
+    last read_lines(_, _, _) returned lines and result.lines == lines
+  }
+
   found = error.found(tx.find<Batch>(access.batches(clerk), id))
   Report { batch: found, lines: read_lines(edit tx, access.lines(clerk).read_only(), found) }
 }
 
 fn download_rejected(clerk: Clerk, edit tx: Tx, id: Id<Batches>) -> http.Response {
+  claim before rejects.sheet(written) {
+    last read_lines(_, _, _) returned lines and written == lines
+  }
+
   found = error.found(tx.find<Batch>(access.batches(clerk), id))
   rejected = access.lines(clerk).read_only().where("verdict <> {Verdict.accepted}")
   sheets.download("batch-{id}-rejected.csv", rejects.sheet(read_lines(edit tx, rejected, found)))
 }
 
 fn read_lines(edit tx: Tx, rows: sql.Rows<Lines>, of: Batch) -> List<Line> {
+  claim if succeeds {
+    last Tx.all<StoredLine>(_, _) returned found and result == found.map(stored => stored.line())
+  }
+
   tx.all<StoredLine>("select * from {rows} where batch_id = {of.id} order by number")
     .map(stored => stored.line())
 }
