@@ -54,5 +54,18 @@ pub Migrations is db.Schema {
     ),
     db_rules.on_update("sign_off_is_final", "batch", "old.signed_off_by is null"),
     db.step("index_batch_status", "create index batch_by_status on batch (status, id)"),
+
+    // Earlier builds keep the rules below too, so these steps needn't stop a rollback.
+    db_rules.on_update(
+      "upload_is_final",
+      "batch",
+      """
+        (new.id, new.file_name, new.uploaded_by, new.uploaded_at, new.line_count, new.rejected_count)
+        = (old.id, old.file_name, old.uploaded_by, old.uploaded_at, old.line_count, old.rejected_count)
+        """,
+    ).ignorable(),
+    db_rules.on_update("line_is_final", "batch_line", "false").ignorable(),
+    // This keeps the batch too, since its lines refer to it.
+    db_rules.on_delete("line_is_kept", "batch_line", "false").ignorable(),
   ]
 }
