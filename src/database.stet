@@ -67,5 +67,44 @@ pub Migrations is db.Schema {
     db_rules.on_update("line_is_final", "batch_line", "false").ignorable(),
     // This keeps the batch too, since its lines refer to it.
     db_rules.on_delete("line_is_kept", "batch_line", "false").ignorable(),
+
+    // A batch's status comes from its counts, so they're checked against its lines when it's added,
+    // and again when it's signed off. This rule and the next aren't from db_rules, whose triggers
+    // run for each line, and made a large upload take over twice as long. They raise the code that
+    // db_rules does, so a breach gets a 500 and is logged with the rule's name.
+    db.step(
+      "counts_match_lines",
+      """
+        create function counts_match_lines() returns trigger language plpgsql as $$
+        begin
+          if (new.line_count, new.rejected_count) <> (
+            select count(*), count(*) filter (where verdict <> 'accepted')
+            from batch_line where batch_id = new.id)
+          then raise sqlstate '23R01' using constraint = 'counts_match_lines';
+          end if;
+          return null;
+        end $$;
+        create constraint trigger counts_match_lines after insert or update of signed_off_by on batch
+          initially deferred for each row execute function counts_match_lines()
+        """,
+    ).ignorable(),
+    // Lines are numbered from 1 to their batch's count. Every such number is taken once the batch
+    // has been committed, so no line can be added after that.
+    db.step(
+      "line_is_counted",
+      """
+        create function line_is_counted() returns trigger language plpgsql as $$
+        begin
+          if exists (
+            select from added group by batch_id
+            having min(number) < 1 or max(number) > (select line_count from batch where id = batch_id))
+          then raise sqlstate '23R01' using constraint = 'line_is_counted';
+          end if;
+          return null;
+        end $$;
+        create trigger line_is_counted after insert on batch_line referencing new table as added
+          for each statement execute function line_is_counted()
+        """,
+    ).ignorable(),
   ]
 }

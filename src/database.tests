@@ -1,8 +1,10 @@
 // These send the statements that no route should, to see that the database refuses them.
 import keys
 import sql
+import tasks
 import server/scenarios
 import server/test_db
+import ./main
 import ./desk { good_line, new_batch, new_clerk, with_server }
 
 with scenarios
@@ -53,5 +55,84 @@ test "the uploader can't sign off by putting the batch in another clerk's name" 
     expect breaks("upload_is_final", [
       "update batch set uploaded_by = 'bo', signed_off_by = 'ann', signed_off_at = now()",
     ])
+  })
+}
+
+fn add_batch(line_count: Int, rejected_count: Int) -> sql.Statement {
+  """
+    insert into batch (id, file_name, uploaded_by, line_count, rejected_count)
+    values (1, 'a.csv', 'ann', {line_count}, {rejected_count})
+    """
+}
+
+fn add_line(number: Int, verdict: Str) -> sql.Statement {
+  "insert into batch_line values (1, {number}, 'some text', {verdict}, '[]')"
+}
+
+test "the database takes a batch only if its counts are true of its lines" {
+  with_server(() => {
+    _ = desk.add_clerk("ann")
+    (first, second) = (add_line(1, "accepted"), add_line(2, "bad_check_digit"))
+    rule = "counts_match_lines"
+    expect breaks(rule, [add_batch(1, 0)])
+    expect breaks(rule, [add_batch(2, 0), first])
+    expect breaks(rule, [add_batch(2, 0), first, second])
+    expect breaks(rule, [add_batch(2, 0), first, add_line(2, "malformed")])
+    expect breaks(rule, [add_batch(2, 2), first, second])
+    expect breaks("line_is_counted", [add_batch(1, 0), first, second])
+    expect breaks("line_is_counted", [add_batch(2, 1), second, add_line(3, "accepted")])
+    expect refusal([add_batch(2, 1), first, second]) is none
+  })
+}
+
+test "no line can be added to a batch, before its sign-off or after" {
+  with_server(() => {
+    (ann, bo) = (new_clerk("ann"), new_clerk("bo"))
+    path = new_batch(ann, good_line)
+    if each(false, true) { expect bo.post("{path}/sign-off", "").status() == 200 }
+
+    for verdict in ["accepted", "malformed"] {
+      expect breaks("line_is_counted", [add_line(0, verdict)])
+      expect breaks("batch_line_pkey", [add_line(1, verdict)])
+      expect breaks("line_is_counted", [add_line(2, verdict)])
+    }
+
+    expect ann.get(path).int_at("lines.size") == 1
+  })
+}
+
+test "a batch that was miscounted before these rules came can't be signed off" {
+  earlier_steps = Migrations.steps[..8]
+  old_rows: [Sql] = [
+    "insert into clerk values ('ann', 'a hash')",
+    """
+      insert into batch (file_name, uploaded_by, line_count, rejected_count)
+      values ('miscounted.csv', 'ann', 1, 0), ('sound.csv', 'ann', 1, 0)
+      """,
+    "insert into batch_line values (1, 1, 'bad', 'malformed', '[]'), (2, 1, 'good', 'accepted', '[]')",
+  ]
+
+  test_db.run(main.main, earlier_steps, inserts: old_rows, () => {
+    bo = new_clerk("bo")
+    expect bo.post("/batches/1/sign-off", "").status() == 500
+    expect bo.get("/batches/1").text_at("batch.status") != "ready"
+    expect bo.post("/batches/2/sign-off", "").status() == 200
+  })
+}
+
+// Counting a batch's lines can conflict with another clerk's upload, which mustn't fail for that.
+test "clerks who upload and sign off at once all succeed" {
+  with_server(() => {
+    clerks = [new_clerk("ann"), new_clerk("bo"), new_clerk("cy"), new_clerk("di")]
+    paths = tasks.map_index(4, i => {
+      path = new_batch(clerks[i], "{good_line}\n".repeat(i + 1))
+      expect clerks[(i + 1) % 4].post("{path}/sign-off", "").status() == 200
+      path
+    })
+
+    for i, path in paths {
+      shown = clerks[i].get(path)
+      expect shown.text_at("batch.status") == "ready" and shown.int_at("lines.size") == i + 1
+    }
   })
 }
