@@ -7,6 +7,8 @@ import ./desk { administrator, good_line, new_batch, new_clerk, with_server }
 with scenarios
 with Keys, keys.KeyChecks = desk.server_keys()
 
+const all_but_public: Str = "/* except /session /healthz"
+
 fn set_up_pair(name: Str) -> Customer {
   (uploader, signer) = (new_clerk(name), new_clerk("{name}-second"))
   _ = new_batch(uploader, "a malformed line from {name}")
@@ -14,11 +16,21 @@ fn set_up_pair(name: Str) -> Customer {
   _ = signer.post("{new_batch(uploader, good_line)}/sign-off", "")
   _ = signer.get("/batches?after={signer.get("/batches?limit=1").text_at("next")}")
 
+  (signed_out, left_open) = (desk.signed_in(name), desk.signed_in(name))
+  expect signed_out.delete("/session").status() == 204
+  expect uploader.post("/session/end-others", desk.credentials(name, desk.password_of(name)))
+      .status()
+    == 204
+
   Customer {
     people: [uploader, signer],
     staff: [administrator()],
     staff_only: ["/clerks"],
-    refused: [(administrator(), "/batches/*")],
+    refused: [
+      (administrator(), "/batches/*"),
+      (signed_out, all_but_public),
+      (left_open, all_but_public),
+    ],
     never_sees: [([uploader, signer], "select password_hash from clerk")],
   }
 }

@@ -2,7 +2,10 @@ import json
 import keys
 import tasks
 import server/scenarios { TestClient, anonymous, kill, start, wait }
-import ./desk { administrator, is_signed_in, new_clerk, signed_in, try_sign_in, with_server }
+import server/test_db
+import ./desk {
+  good_line, administrator, is_signed_in, new_clerk, signed_in, try_sign_in, with_server,
+}
 
 with scenarios
 with Keys, keys.KeyChecks = desk.server_keys()
@@ -95,5 +98,107 @@ test "if two sessions end each other at once, just one is left" {
     statuses = tasks.map_index(2, i => end_others_from(clients[i]))
     expect statuses.sorted() == [204, 401]
     for i, client in clients { expect is_signed_in(client) == (statuses[i] == 204) }
+  })
+}
+
+// ## A session that's over
+
+type Ending = idle | too_old | signed_out | ended_elsewhere | password_changed | crowded_out
+
+const password_change: Str =
+  `{"old_password": "the password of ann", "new_password": "a new password"}`
+
+// Ends this session of Ann's. The client keeps its cookie, as someone who had copied it would.
+fn end_session(client: TestClient, ending: Ending) {
+  match ending {
+    :idle => wait(15m + 1s)
+    :too_old => {
+      for _ in 0..71 {
+        scenarios.move_clock(10m)
+        expect is_signed_in(client)
+      }
+
+      scenarios.move_clock(11m)
+    }
+    :signed_out => expect client.delete("/session").status() == 204
+    :ended_elsewhere => expect end_others_from(signed_in("ann")) == 204
+    :password_changed => expect signed_in("ann").put("/password", password_change).status() == 204
+    :crowded_out => for _ in 0..20 { _ = signed_in("ann") }
+  }
+}
+
+// Tries everything that a clerk can do, with requests that a live session of Ann's succeeds with.
+fn try_everything(client: TestClient, path: Str) -> List<Int> {
+  [
+    client.get("/session").status(),
+    client.get("/batches").status(),
+    client.get(path).status(),
+    client.get("{path}/rejected.csv").status(),
+    desk.upload(client, good_line).status(),
+    client.post("{path}/sign-off", "").status(),
+    end_others_from(client),
+    client.put("/password", password_change).status(),
+    client.delete("/session").status(),
+  ]
+}
+
+fn saved_rows() -> List<List<Text?>> {
+  test_db.rows("select * from batch order by id")
+    + test_db.rows("select * from clerk order by name")
+}
+
+test "a live session can do everything" {
+  with_server(() => {
+    (ann, path) = (new_clerk("ann"), desk.new_batch(new_clerk("bo"), good_line))
+
+    // The new password ends the session, so it's too late to sign out.
+    expect try_everything(ann, path) == [200, 200, 200, 200, 201, 200, 204, 204, 401]
+  })
+}
+
+test "a session that's over can do nothing, even after a restart" {
+  set_time_limit(2m)
+  ending = each(Ending.all)
+  with_server(() => {
+    (ann, path) = (new_clerk("ann"), desk.new_batch(new_clerk("bo"), good_line))
+    expect is_signed_in(ann)
+    end_session(ann, ending)
+
+    before = saved_rows()
+    expect try_everything(ann, path) == List.filled(9, 401)
+    kill()
+    start([])
+    expect try_everything(ann, path) == List.filled(9, 401)
+    expect saved_rows() == before
+  })
+}
+
+test "a session that's over can't get an earlier reply by repeating its key" {
+  ending = each(Ending.idle, :signed_out, :ended_elsewhere)
+  with_server(() => {
+    (ann, path) = (new_clerk("ann"), desk.new_batch(new_clerk("bo"), good_line))
+    keyed = ann.with_header("idempotency-key", "monday")
+    for _ in 0..2 { expect keyed.post("{path}/sign-off", "").status() == 200 }
+
+    end_session(ann, ending)
+    expect keyed.post("{path}/sign-off", "").status() == 401
+  })
+}
+
+test "an upload that's still arriving when its session is ended isn't stored" {
+  ending = each(Ending.signed_out, :ended_elsewhere, :password_changed)
+  with_server(() => {
+    ann = new_clerk("ann")
+    slow = ann.with_slow_body(10s)
+    expect desk.upload(slow, good_line).status() == 201
+
+    _ = tasks.map_index(2, i => if i == 0 {
+      expect desk.upload(slow, good_line).status() == 401
+    } else {
+      wait(3s)
+      end_session(ann, ending)
+    })
+
+    expect test_db.rows("select id from batch").size == 1
   })
 }
