@@ -1,8 +1,9 @@
 import json
 import keys
 import tasks
-import server/scenarios { TestClient, anonymous, as_user }
+import server/scenarios { Reply, TestClient, anonymous, as_user }
 import server/test_db
+import server/two_worlds
 import ./desk {
   add_clerk, administrator, credentials, is_signed_in, new_clerk, password_of, try_sign_in,
   with_server,
@@ -43,9 +44,13 @@ test "a name is given out once, even if it's asked for twice at once" {
   })
 }
 
-fn try_change(client: TestClient, old_password: Str, new_password: Str) -> Int {
+fn request_change(client: TestClient, old_password: Str, new_password: Str) -> Reply {
   body = json.object().put("old_password", old_password).put("new_password", new_password)
-  client.put("/password", body.finish()).status()
+  client.put("/password", body.finish())
+}
+
+fn try_change(client: TestClient, old_password: Str, new_password: Str) -> Int {
+  request_change(client, old_password, new_password).status()
 }
 
 test "a new password ends the old one, and all of that clerk's sessions" {
@@ -58,5 +63,36 @@ test "a new password ends the old one, and all of that clerk's sessions" {
     expect not is_signed_in(ann) and not is_signed_in(left_open) and is_signed_in(bo)
     expect try_sign_in("ann", password_of("ann")).status() == 401
     expect try_sign_in("ann", "a new password").status() == 204
+  })
+}
+
+// Whoever learned it could sign off their own batch in that clerk's name.
+test "no reply to anyone else depends on the password that a clerk chose" {
+  set_time_limit(5m)
+
+  // Signing in with the right password is meant to tell, so the scene tries a wrong one itself.
+  two_worlds.run(with_server, except: ["POST /session"], worlds => {
+    (ann, bo) = (new_clerk("ann"), new_clerk("bo"))
+    path = desk.new_batch(ann, desk.good_line)
+    _ = worlds.secretly_either(
+      owner: ann,
+      outsiders: [bo, administrator(), anonymous()],
+      () => request_change(ann, password_of("ann"), "a new password"),
+      () => request_change(ann, password_of("ann"), "quite another, and a longer one"),
+    )
+
+    // Ann herself can tell which it was. A refusal takes longer, so even out the clocks afterward.
+    later = Clock.now() + 10s
+    _ = ann.post("/session", credentials("ann", "a new password"))
+    scenarios.wait(later - Clock.now())
+
+    expect try_sign_in("ann", "a guess at it").status() == 401
+    for (outsider, status) in [(bo, 403), (administrator(), 403), (anonymous(), 401)] {
+      expect outsider.post("/session/end-others", `{"password": "a new password"}`).status()
+        == status
+    }
+
+    expect add_clerk("ann").status() == 409
+    expect bo.post("{path}/sign-off", "").status() == 200
   })
 }
