@@ -17,6 +17,16 @@ import ./clerks
 import ./database
 import ./sessions
 
+// The database can't tell who is really signing off, so a new route mustn't get around
+// `mark_ready`.
+claim never uses Db.write except [
+  batches.upload,
+  batches.mark_ready,
+  clerks.create_clerk,
+  clerks.change_password,
+  sessions.end_others,
+]
+
 fn add_routes(edit router: http.Router<Text>) {
   clerks.add_routes(edit router)
   sessions.add_routes(edit router)
