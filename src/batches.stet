@@ -132,6 +132,12 @@ fn read_lines(edit tx: Tx, rows: sql.Rows<Lines>, of: Batch) -> List<Line> {
 }
 
 fn sign_off(clerk: Clerk, edit tx: Tx, id: Id<Batches>) -> Batch {
+  // What `mark_ready` requires is true of the caller, and of the batch as it's stored.
+  claim before mark_ready(_, signer, marked) {
+    signer.name == clerk.name
+      and any Tx.find_for_update<Batch>(_, _, _) returned stored { stored == some(marked) }
+  }
+
   found = error.found(tx.find_for_update<Batch>(access.batches(clerk), id))
   if found.sign_off_refusal(clerk.name) is some(why) { fail refused(why) }
   mark_ready(edit tx, clerk, found)
