@@ -15,9 +15,11 @@
 4. A batch is never marked ready by the clerk who uploaded it.
 5. A batch with a rejected line is never ready.
 6. Once my session has gone idle, or I've ended it, nobody can use it.
+7. A stored batch's counts are true of its lines. Nothing in it is added, edited or deleted afterward, apart from its sign-off.
+8. If I'm told that an account is wrong, it is, and the digit that I'm told was expected is the one that fits it.
 
 ## Other rules
-- Every clerk sees every batch. A batch can't be edited or deleted.
+- Every clerk sees every batch.
 - A line ends at LF or CR LF. The line ending, and a byte-order mark at the start of the file, aren't part of its text.
 - A blank line, a header, and a field with quotes or spaces around it are malformed.
 - A file that's empty, isn't UTF-8 or has a NUL is refused whole, and so is a form with several files.
@@ -26,4 +28,5 @@
 - A clerk's name is 1 to 64 lower-case letters, digits, dots, underscores or hyphens. Signing in ignores its case.
 - A password has at least 8 characters, and isn't a common one or, when a clerk is added, their name.
 - The administrator chooses a clerk's first password, and nothing forces the clerk to change it.
+- An upload is refused if its session is ended while the file is still arriving.
 - A clerk can have 20 sessions. Another ends the one that was used least recently.
