@@ -202,3 +202,18 @@ test "an upload that's still arriving when its session is ended isn't stored" {
     expect test_db.rows("select id from batch").size == 1
   })
 }
+
+test "a sign-off that arrives just after a change of password is refused" {
+  with_server(() => {
+    (stolen, ann) = (new_clerk("ann"), signed_in("ann"))
+    path = desk.new_batch(new_clerk("bo"), good_line)
+    _ = tasks.map_index(2, i => if i == 0 {
+      expect stolen.with_slow_body(1s).post("{path}/sign-off", "padding").status() == 401
+    } else {
+      wait(200ms)
+      expect ann.put("/password", password_change).status() == 204
+    })
+
+    expect test_db.rows("select id from batch where status = 'ready'").is_empty()
+  })
+}
