@@ -217,3 +217,45 @@ test "a sign-off that arrives just after a change of password is refused" {
     expect test_db.rows("select id from batch where status = 'ready'").is_empty()
   })
 }
+
+type Write = upload | sign_off | end_others | change_password
+
+fn try_write(client: TestClient, write: Write, path: Str, password: Str) -> Int {
+  match write {
+    :upload => desk.upload(client, good_line).status()
+    :sign_off => client.post("{path}/sign-off", "padding").status()
+    :end_others => end_others_from(client, password)
+    :change_password => {
+      change = json.object().put("old_password", password).put("new_password", "yet another one")
+      client.put("/password", change.finish()).status()
+    }
+  }
+}
+
+// The library signs a caller in again if their body takes more than a few seconds. These are
+// quicker, so it's the write itself that has to notice.
+test "a write that began before its session was ended saves nothing" {
+  set_time_limit(5m)
+  ending = each(Ending.signed_out, :ended_elsewhere, :password_changed, :crowded_out)
+  write = each(Write.all)
+
+  // It has the right password, so that only the end of its session can stop it.
+  password = if ending is :password_changed { "a new password" } else { "the password of ann" }
+  with_server(() => {
+    (ann, path) = (new_clerk("ann"), desk.new_batch(new_clerk("bo"), good_line))
+    (slow, arrival) = (ann.with_slow_body(1.5s), Clock.now() + 1.5s)
+    (status, (before, successor)) = tasks.all(
+      () => try_write(slow, write, path, password),
+      () => {
+        wait(100ms)
+        end_session(ann, ending)
+        next_session = scenarios.as_user("ann").with_login(try_sign_in("ann", password))
+        expect Clock.now() < arrival
+        (saved_rows(), next_session)
+      },
+    )
+
+    expect status == 401
+    expect saved_rows() == before and is_signed_in(successor)
+  })
+}
