@@ -4,6 +4,7 @@ import json { Json }
 import server/account
 import server/db
 import server/http { Created, Staff }
+import server/session
 import server/verbs { Verbs }
 import ./access { Clerk }
 
@@ -49,7 +50,7 @@ fn create_clerk(
 data PasswordChange is Json { old_password: account.Password, new_password: account.Password }
 
 // The administrator knows a clerk's first password, and could sign off in their name until it's
-// changed. A change ends all of the clerk's sessions, since each is tied to the password's hash.
+// changed. So a change ends all of the clerk's sessions.
 fn change_password(clerk: Clerk, request: http.Request, change: PasswordChange) {
   _ = account.change_password_with_rules(
     request,
@@ -66,4 +67,8 @@ fn change_password(clerk: Clerk, request: http.Request, change: PasswordChange) 
       if count == 0 { fail error.conflict("The password has just been changed.") }
     }),
   )
+
+  // The new hash turns away their next requests. But a write that has already been let in only
+  // checks that its session still exists.
+  session.end_all(clerk.name)
 }
