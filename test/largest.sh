@@ -1,5 +1,5 @@
 #!/bin/sh
-# Runs the largest files that the limits allow through the built server.
+# Runs the largest files that the limits allow through the built server, alone and several at once.
 set -e
 
 export ADMIN_TOKEN=a-token-for-this-script
@@ -61,3 +61,25 @@ cat commas.csv commas.csv > large.csv
 call 413 ann /batches -F file=@large.csv
 call 200 bo /batches
 has 3 '"uploaded_by":"ann"'
+
+# Ann sends eight of the largest at once, and Bo sends small ones until she's done.
+head -n 1 accepted.csv > small.csv
+upload() {
+  curl -s -o /dev/null -w '%{http_code}\n' -b "$1.cookies" "$URL/batches" -F "file=@$2" || true
+}
+
+: > large.statuses
+senders=
+for _ in $(seq 8); do
+  upload ann accepted.csv >> large.statuses &
+  senders="$senders $!"
+done
+
+while
+  upload bo small.csv >> small.statuses
+  [ "$(wc -l < large.statuses)" -lt 8 ]
+do :; done
+
+wait $senders
+sort large.statuses small.statuses | uniq -c
+[ "$(sort -u large.statuses small.statuses)" = 201 ]
