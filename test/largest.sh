@@ -62,12 +62,28 @@ call 413 ann /batches -F file=@large.csv
 call 200 bo /batches
 has 3 '"uploaded_by":"ann"'
 
-# Ann sends eight of the largest at once, and Bo sends small ones until she's done.
-head -n 1 accepted.csv > small.csv
+# upload CLERK FILE: prints the reply's status. Several of these can run at once.
 upload() {
   curl -s -o /dev/null -w '%{http_code}\n' -b "$1.cookies" "$URL/batches" -F "file=@$2" || true
 }
 
+# Uploads of any size that overlap don't make each other start over. One that did would take a new
+# id, so the newest batch's id would be more than the number of batches.
+senders=
+for size in 1 2 10 100 1000 5000; do
+  head -n $size accepted.csv > $size.csv
+  for name in ann bo; do
+    for _ in $(seq 10); do upload $name $size.csv; done >> mixed.statuses &
+    senders="$senders $!"
+  done
+done
+
+wait $senders
+[ "$(sort -u mixed.statuses)" = 201 ]
+call 200 bo '/batches?limit=1'
+has 1 "\"id\":$((3 + $(wc -l < mixed.statuses))),"
+
+# Ann sends eight of the largest at once, and Bo sends small ones until she's done.
 : > large.statuses
 senders=
 for _ in $(seq 8); do
@@ -76,7 +92,7 @@ for _ in $(seq 8); do
 done
 
 while
-  upload bo small.csv >> small.statuses
+  upload bo 1.csv >> small.statuses
   [ "$(wc -l < large.statuses)" -lt 8 ]
 do :; done
 
