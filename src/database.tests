@@ -120,7 +120,6 @@ test "a batch that was miscounted before these rules came can't be signed off" {
   })
 }
 
-// Counting a batch's lines can conflict with another clerk's upload, which mustn't fail for that.
 test "clerks who upload and sign off at once all succeed" {
   with_server(() => {
     clerks = [new_clerk("ann"), new_clerk("bo"), new_clerk("cy"), new_clerk("di")]

@@ -50,9 +50,10 @@ fn main() {
   http_config.validate(host)
   account.reserve_hash_memory()
 
-  // Transactions behave as if they ran one at a time, across all copies of the server. So what a
-  // handler has checked is still true when it commits.
-  var opened = db.open_from_settings(db.all_serializable())
+  // Serializable uploads would conflict with one another, since the database counts their lines. At
+  // this level, a handler has to lock a row that it checks and then writes, as `sign_off` does, or
+  // put the check in the write's own statement.
+  var opened = db.open_from_settings(db.all_read_committed())
   opened.migrate<database.Migrations>()
 
   // Up to four cores serve requests. They share what's created above, and the database's
