@@ -135,3 +135,14 @@ test "clerks who upload and sign off at once all succeed" {
     }
   })
 }
+
+test "a program with a temporary table named batch can't add a line to a ready batch" {
+  with_server(() => {
+    (ann, bo) = (new_clerk("ann"), new_clerk("bo"))
+    expect bo.post("{new_batch(ann, good_line)}/sign-off", "").status() == 200
+    expect breaks("line_is_counted", [
+      "create temporary table batch (id bigint, line_count bigint)",
+      add_line(2, "bad_check_digit"),
+    ])
+  })
+}
