@@ -146,3 +146,16 @@ test "a program with a temporary table named batch can't add a line to a ready b
     ])
   })
 }
+
+// Unless its path puts them last, a function finds the writer's temporary tables before ours. This
+// leaves out the library's functions.
+test "no function of ours can be made to check the wrong table" {
+  with_server(() => {
+    paths = test_db.rows("""
+      select proname::text, array_to_string(proconfig, ';') from pg_proc
+      where pronamespace = current_schema()::regnamespace and not starts_with(proname, 'st_')
+      """)
+    expect not paths.is_empty()
+    expect paths.filter(row => row[1] != "search_path=public, pg_temp") == []
+  })
+}
