@@ -106,5 +106,15 @@ pub Migrations is db.Schema {
           for each statement execute function line_is_counted()
         """,
     ).ignorable(),
+    // Otherwise those two would take a writer's temporary table for ours, if it had the same name.
+    db.step(
+      "fix_search_paths",
+      """
+        do $$ begin
+          execute format('alter function counts_match_lines set search_path = %I, pg_temp', current_schema());
+          execute format('alter function line_is_counted set search_path = %I, pg_temp', current_schema());
+        end $$
+        """,
+    ).ignorable(),
   ]
 }
