@@ -85,6 +85,21 @@ test "an upload that's retried under one key is stored once and whole, whatever 
   })
 }
 
+test "a used key refuses that clerk's next upload, even of another file" {
+  with_server(() => {
+    (ann, bo) = (new_clerk("ann"), new_clerk("bo"))
+    keyed = ann.with_header("idempotency-key", "monday")
+    expect desk.upload(keyed, good_line).status() == 201
+    for file in [good_line, "another file"] {
+      reply = desk.upload(keyed, file)
+      expect reply.status() == 409 and reply.text_at("code") == "already_done"
+    }
+
+    expect stored_batch_count() == 1
+    expect desk.upload(bo.with_header("idempotency-key", "monday"), good_line).status() == 201
+  })
+}
+
 test "batches are listed newest first, a page at a time, and by status" {
   with_server(() => {
     (ann, bo) = (new_clerk("ann"), new_clerk("bo"))

@@ -48,6 +48,20 @@ test "a session ends after 15 idle minutes, while one that's in use goes on" {
   })
 }
 
+// The library records a session's use at most once a minute.
+test "a session lasts 14 to 15 minutes after its last use, whenever that was" {
+  last_use = each(1s, 30s, 59s, 61s, 10m)
+  with_server(() => {
+    (early, late) = (new_clerk("ann"), signed_in("ann"))
+    wait(last_use)
+    expect is_signed_in(early) and is_signed_in(late)
+    wait(14m)
+    expect is_signed_in(early)
+    wait(1m + 1s)
+    expect not is_signed_in(late)
+  })
+}
+
 test "a session ends after 12 hours, however busy it is" {
   with_server(() => {
     ann = new_clerk("ann")
@@ -66,6 +80,19 @@ test "a session outlasts a restart" {
     ann = new_clerk("ann")
     kill()
     start([])
+    expect is_signed_in(ann)
+  })
+}
+
+test "while the database is down nobody gets in, and nobody is signed out" {
+  with_server(() => {
+    ann = new_clerk("ann")
+    scenarios.set_peer("sql", :down)
+    expect ann.get("/session").status() == 503
+    expect try_sign_in("ann", desk.password_of("ann")).status() == 503
+
+    scenarios.set_peer("sql", :ok)
+    wait(10s)
     expect is_signed_in(ann)
   })
 }
