@@ -96,3 +96,22 @@ test "no reply to anyone else depends on the password that a clerk chose" {
     expect bo.post("{path}/sign-off", "").status() == 200
   })
 }
+
+// ## What a new password may be
+
+fn is_bad_password(reply: Reply) -> Bool {
+  reply.status() == 400 and reply.text_at("code") == "bad_password"
+}
+
+test "a clerk can't change their password to their name" {
+  with_server(() => {
+    name = "rosalind.achebe"
+    rosalind = new_clerk(name)
+    for guess in [name, "Rosalind.Achebe"] {
+      expect is_bad_password(request_change(rosalind, password_of(name), guess))
+      expect try_sign_in(name, guess).status() == 401
+    }
+
+    expect is_signed_in(rosalind) and try_sign_in(name, password_of(name)).status() == 204
+  })
+}
