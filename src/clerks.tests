@@ -115,3 +115,75 @@ test "a clerk can't change their password to their name" {
     expect is_signed_in(rosalind) and try_sign_in(name, password_of(name)).status() == 204
   })
 }
+
+const long_name: Str = "kris.strauss"
+
+type Spelling = small | capital | foreign
+
+// Other alphabets have their own capital or small forms of some letters.
+fn spelled(letter: Char, spelling: Spelling) -> Text {
+  match (spelling, letter) {
+    (:foreign, 'k') => "\u{212a}"
+    (:foreign, 'i') => "\u{130}"
+    (:foreign, 's') => "\u{17f}"
+    (:capital, _) => "{letter}".upper_ascii()
+    else => "{letter}"
+  }
+}
+
+type Padding = nothing | space | line_break | wide_space | digit | invisible
+
+table padding_text(padding: Padding) -> Str {
+  :nothing    => ""
+  :space      => " "
+  :line_break => "\n"
+  :wide_space => "\u{3000}"
+  :digit      => "1"
+  :invisible  => "\u{200b}"
+}
+
+// Adding a clerk says whether the password is a sound one, and a change has to agree.
+fn expect_judged_alike(password: Str) {
+  with_server(() => {
+    usual = password_of(long_name)
+    added = administrator().post("/clerks", credentials(long_name, password))
+    if added.status() == 201 {
+      clerk = as_user(long_name).with_login(try_sign_in(long_name, password))
+      expect try_change(clerk, password, usual) == 204
+      expect try_change(desk.signed_in(long_name), usual, password) == 204
+    } else {
+      expect is_bad_password(added)
+      clerk = new_clerk(long_name)
+      expect is_bad_password(request_change(clerk, usual, password))
+      expect is_signed_in(clerk)
+    }
+  })
+}
+
+test "a change takes just the passwords that adding a clerk does" (
+  spellings: [Spelling; 12],
+  padding: Padding,
+) {
+  set_time_limit(5m)
+  letters = long_name.char_list()
+  name = List.filled_by(12, i => spelled(letters[i], spellings[i])).join("")
+  expect_judged_alike(name + padding_text(padding))
+}
+
+test "a change and adding a clerk agree on odd passwords too" {
+  set_time_limit(2m)
+  expect_judged_alike(
+    each(
+      "",
+      "7 chars",
+      "ILoveYou",
+      " kris.strauß",
+      "kr\u{131}s.strauss",
+      "krI\u{307}s.strauss",
+      "krís.strauss",
+      "a nul \u{0} inside",
+      "ab".repeat(2_048),
+      "ab".repeat(2_049),
+    )
+  )
+}
