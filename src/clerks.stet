@@ -7,6 +7,7 @@ import server/http { Created, Staff }
 import server/session
 import server/verbs { Verbs }
 import ./access { Clerk }
+import ./password
 
 pub fn add_routes(edit router: http.Router<Text>) {
   router.with(access.password_routes, group => {
@@ -47,7 +48,7 @@ fn create_clerk(
   Created(Added { name: added.user })
 }
 
-data PasswordChange is Json { old_password: account.Password, new_password: account.Password }
+data PasswordChange is Json { old_password: account.Password, new_password: password.Typed }
 
 // The administrator knows a clerk's first password, and could sign off in their name until it's
 // changed. So a change ends all of the clerk's sessions.
@@ -56,16 +57,22 @@ fn change_password(clerk: Clerk, request: http.Request, change: PasswordChange) 
     request,
     clerk.owner,
     change.old_password,
-    change.new_password,
+    change.new_password.for_account(),
     account.PasswordRules {},
     access.find_credentials,
-    (_, old_hash, new_hash) => db.transaction(tx => {
-      count = tx.execute_and_count("""
-        update {access.own_account(clerk)} set password_hash = {new_hash}
-        where password_hash = {old_hash}
-        """)
-      if count == 0 { fail error.conflict("The password has just been changed.") }
-    }),
+    (_, old_hash, new_hash) => {
+      if change.new_password.is_name(clerk.name) {
+        fail error.bad_request("The password can't be your name.", code: "bad_password")
+      }
+
+      db.transaction(tx => {
+        count = tx.execute_and_count("""
+          update {access.own_account(clerk)} set password_hash = {new_hash}
+          where password_hash = {old_hash}
+          """)
+        if count == 0 { fail error.conflict("The password has just been changed.") }
+      })
+    },
   )
 
   // The new hash turns away their next requests. But a write that has already been let in only
