@@ -187,3 +187,15 @@ test "a change and adding a clerk agree on odd passwords too" {
     )
   )
 }
+
+// ## A new password has to be new
+
+test "a clerk can't change their password to the one that they have" {
+  with_server(() => {
+    (ann, left_open) = (new_clerk("ann"), desk.signed_in("ann"))
+    reply = request_change(ann, password_of("ann"), password_of("ann"))
+    expect is_bad_password(reply)
+    expect reply.text_at("error") == "The new password is the one that you already have."
+    expect is_signed_in(ann) and is_signed_in(left_open)
+  })
+}
