@@ -199,3 +199,70 @@ test "a clerk can't change their password to the one that they have" {
     expect is_signed_in(ann) and is_signed_in(left_open)
   })
 }
+
+// Some of these are the same character to a sign-in, and some only look it.
+type Accent = composed | decomposed | two_marks | two_marks_swapped | capital | none_at_all | wide
+
+table accented(accent: Accent) -> Str {
+  :composed          => "\u{e9}"
+  :decomposed        => "e\u{301}"
+  :two_marks         => "e\u{301}\u{323}"
+  :two_marks_swapped => "e\u{323}\u{301}"
+  :capital           => "\u{c9}"
+  :none_at_all       => "e"
+  :wide              => "\u{ff45}\u{301}"
+}
+
+// Adds Ann with this password, and signs her in.
+fn ann_with(password: Str) -> TestClient {
+  expect administrator().post("/clerks", credentials("ann", password)).status() == 201
+  as_user("ann").with_login(try_sign_in("ann", password))
+}
+
+// Signing in says whether a password is the current one, and a change has to agree.
+test "a change is refused just when its new password already signs the clerk in" {
+  set_time_limit(5m)
+  current = "caf{accented(each(Accent.all))} au lait"
+  wanted = "caf{accented(each(Accent.all))} au lait{each("", " ")}"
+  with_server(() => {
+    ann = ann_with(current)
+    is_current = try_sign_in("ann", wanted).status() == 204
+    before = test_db.rows("select * from clerk")
+
+    // Without the old password, there's no telling which it is.
+    guessed = request_change(ann, "a wrong password", wanted)
+    expect guessed.status() == 403
+    expect guessed.body == request_change(ann, "a wrong password", "quite another one").body
+
+    reply = request_change(ann, current, wanted)
+    if is_current {
+      expect is_bad_password(reply)
+      expect is_signed_in(ann) and test_db.rows("select * from clerk") == before
+    } else {
+      expect reply.status() == 204
+      expect try_sign_in("ann", current).status() == 401
+      expect try_sign_in("ann", wanted).status() == 204
+    }
+  })
+}
+
+test "a wrong old password gets 403, even if the new one is the same or is the clerk's name" {
+  with_server(() => {
+    clerk = new_clerk(long_name)
+    expect try_change(clerk, "a wrong password", "a wrong password") == 403
+    expect try_change(clerk, "a wrong password", long_name) == 403
+  })
+}
+
+test "refused new passwords don't count as wrong guesses" {
+  with_server(() => {
+    (clerk, current, began) = (new_clerk(long_name), password_of(long_name), Clock.now())
+    for _ in 0..12 {
+      expect try_change(clerk, current, current) == 400
+      expect try_change(clerk, current, long_name) == 400
+    }
+
+    expect try_change(clerk, current, "a new password") == 204
+    expect Clock.now() - began < 1s
+  })
+}
