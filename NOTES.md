@@ -7,7 +7,7 @@
 - **Which verdict does a remainder-ten account get?** A bad check digit, with no expected digit, since no digit would do.
 - **May the sheet mark a line as text?** It puts a `'` before uploaded text that a spreadsheet would run as a formula or turn into a number, since that would drop leading zeros and show another account. One can also come inside a line, as in `a,'=2`. This is taken to keep rule 3, as no uploaded character is changed or lost. The JSON has no such marks. Some text that a spreadsheet might still convert gets no mark, such as `£000000019` or `000000019;000000012;5.00`. An Excel workbook in place of the CSV would need no marks at all.
 - **Who makes clerks?** An administrator, who isn't a clerk and can't reach batches. They're trusted to give each person one account, since the service can't tell that two accounts are one person. SPEC.md has no way to remove a clerk or reset a forgotten password, so there's none.
-- **Must a clerk replace their first password?** The administrator chooses it, and can sign off in that clerk's name until it's changed. Nothing forces a change, and the new password may be the old one. The alternative is to keep a clerk from batches until they've chosen another.
+- **Must a clerk replace their first password?** The administrator chooses it, and can sign off in that clerk's name until it's changed. Nothing forces a change. The alternative is to keep a clerk from batches until they've chosen another.
 - **Should there be a limit on what one clerk uploads?** There's none, and no batch can be deleted. A 300 KB file of malformed lines takes 27 MB in the database. If one clerk sends twenty of the largest files at once, other clerks' uploads wait for seconds, and at forty some get a 503. A quota would stop that, but it needs the office's real volumes.
 
 ## Rules that must always hold
@@ -19,6 +19,7 @@
 6. Once my session has gone idle, or I've ended it, nobody can use it.
 7. A stored batch's counts are true of its lines. Nothing in it is added, edited or deleted afterward, apart from its sign-off.
 8. If I'm told that an account is wrong, it is, and the digit that I'm told was expected is the one that fits it.
+9. If I'm told that my password was changed, the old one no longer signs me in, and neither does my name.
 
 ## Other rules
 - Every clerk sees every batch.
@@ -29,6 +30,8 @@
 - A file that's uploaded twice makes two batches, unless both requests have the same `idempotency-key` header. For a day, that clerk's further uploads under the key get 409 `already_done`, without the verdicts. That goes for a different file too, which isn't stored.
 - A clerk's name is 1 to 64 lower-case letters, digits, dots, underscores or hyphens. Signing in ignores its case.
 - A password has at least 8 characters, and isn't a common one. Nor is it the clerk's name, in any mix of capitals or with spaces around it.
+- A new password can't be the current one, however its accents are encoded, but may be an older one.
+- A refused change leaves the password and every session as they were. A wrong old password gets 403, unless the new one is too short, too long or common, which gets 400 first.
 - An upload, a sign-off or any other change is refused if its session is ended while the request is still arriving.
 - A session's use is recorded at most once a minute, so an idle one can end up to a minute early.
 - A clerk can have 20 sessions. Another ends the one that was used least recently.

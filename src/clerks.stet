@@ -48,7 +48,7 @@ fn create_clerk(
   Created(Added { name: added.user })
 }
 
-data PasswordChange is Json { old_password: account.Password, new_password: password.Typed }
+data PasswordChange is Json { old_password: password.Typed, new_password: password.Typed }
 
 // The administrator knows a clerk's first password, and could sign off in their name until it's
 // changed. So a change ends all of the clerk's sessions.
@@ -56,13 +56,14 @@ fn change_password(clerk: Clerk, request: http.Request, change: PasswordChange) 
   _ = account.change_password_with_rules(
     request,
     clerk.owner,
-    change.old_password,
+    change.old_password.for_account(),
     change.new_password.for_account(),
     account.PasswordRules {},
     access.find_credentials,
     (_, old_hash, new_hash) => {
-      if change.new_password.is_name(clerk.name) {
-        fail error.bad_request("The password can't be your name.", code: "bad_password")
+      // By now the old password is known to be right, so a refusal tells a guesser nothing.
+      if change.new_password.refusal(change.old_password, clerk.name) is some(why) {
+        fail refused(why)
       }
 
       db.transaction(tx => {
@@ -78,4 +79,13 @@ fn change_password(clerk: Clerk, request: http.Request, change: PasswordChange) 
   // The new hash turns away their next requests. But a write that has already been let in only
   // checks that its session still exists.
   session.end_all(clerk.name)
+}
+
+fn refused(why: password.Refusal) -> error.Error {
+  reason: error.Sentence = match why {
+    :is_name => "The password can't be your name."
+    :is_current => "The new password is the one that you already have."
+  }
+
+  error.bad_request(reason, code: "bad_password")
 }

@@ -14,8 +14,24 @@ pub Typed is format.Password {
 
 pub fn Typed.for_account(self) -> account.Password { account.Password.new(@text) }
 
+pub type Refusal = is_name | is_current
+
+// Returns why this can't take the place of `current`, as the password of the clerk with this name.
+pub fn Typed.refusal(self, current: Typed, name: Str) -> Refusal? {
+  if @is_name(name) {
+    :is_name
+  } else if @as_hashed() == current.as_hashed() {
+    :is_current
+  } else {
+    none
+  }
+}
+
+// The library hashes this form, so a password matches however its accents are encoded.
+fn Typed.as_hashed(self) -> Text { unicode.nfc(@text) }
+
 // This is as loose as the library is when a clerk is added. Going through both cases makes one
 // letter of all its forms, such as i, I and the Turkish İ and ı.
-pub fn Typed.is_name(self, name: Str) -> Bool {
-  unicode.upper(unicode.lower_simple(unicode.trim(unicode.nfc(@text)))) == name.upper_ascii()
+fn Typed.is_name(self, name: Str) -> Bool {
+  unicode.upper(unicode.lower_simple(unicode.trim(@as_hashed()))) == name.upper_ascii()
 }
