@@ -1,14 +1,7 @@
 # Notes
 
 ## Open questions about the spec
-- **What are the weights?** SPEC.md doesn't give them. They're 9, 8, 7, 6, 5, 4, 3 and 2 from the left, and the check digit is the remainder itself, so that "remainder ten" and "a check digit of ten" are the same thing. If the office has other weights, real numbers will be rejected until these are changed.
-- **What's in a batch file?** SPEC.md doesn't say. Each line is `from,to,amount`, with no header.
-- **Is a batch with some rejected lines "accepted"?** It's taken not to be, so it can never be ready, and the branch sends a new file.
-- **Which verdict does a remainder-ten account get?** A bad check digit, with no expected digit, since no digit would do.
-- **May the sheet mark a line as text?** It puts a `'` before uploaded text that a spreadsheet would run as a formula or turn into a number, since that would drop leading zeros and show another account. One can also come inside a line, as in `a,'=2`. This is taken to keep rule 3, as no uploaded character is changed or lost. The JSON has no such marks. Some text that a spreadsheet might still convert gets no mark, such as `£000000019` or `000000019;000000012;5.00`. An Excel workbook in place of the CSV would need no marks at all.
-- **Who makes clerks?** An administrator, who isn't a clerk and can't reach batches. They're trusted to give each person one account, since the service can't tell that two accounts are one person. SPEC.md has no way to remove a clerk or reset a forgotten password, so there's none.
-- **Must a clerk replace their first password?** The administrator chooses it, and can sign off in that clerk's name until it's changed. Nothing forces a change. The alternative is to keep a clerk from batches until they've chosen another.
-- **Should there be a limit on what one clerk uploads?** There's none, and no batch can be deleted. A 300 KB file of malformed lines takes 27 MB in the database. If one clerk sends twenty of the largest files at once, other clerks' uploads wait for seconds, and at forty some get a 503. A quota would stop that, but it needs the office's real volumes.
+None.
 
 ## Rules that must always hold
 1. An account number whose check digit would come out as ten is never accepted, whatever its last digit is.
@@ -20,9 +13,17 @@
 7. A stored batch's counts are true of its lines. Nothing in it is added, edited or deleted afterward, apart from its sign-off.
 8. If I'm told that an account is wrong, it is, and the digit that I'm told was expected is the one that fits it.
 9. If I'm told that my password was changed, the old one no longer signs me in, and neither does my name.
+10. Nobody reads, uploads or signs off a batch in my name until I've changed my first password. A session that was opened with it never reaches a batch.
 
 ## Other rules
-- Every clerk sees every batch.
+- Every clerk who has changed their first password sees every batch.
+- Until then, each route under `/batches` gives them 403 `must_change_password`, whether or not the batch exists. Nothing is stored, and an idempotency key isn't used up. Their routes for sessions and passwords all work.
+- A clerk who was added before changes were recorded has to make one too, once. Their batches and sign-offs stay as they are.
+- The administrator adds clerks, and can do nothing else. Nobody can remove a clerk or reset a forgotten password.
+- One rejected line makes the whole batch `rejected`, so the branch has to send a new file.
+- A remainder-ten account is a bad check digit with no expected digit, since no digit would do.
+- The sheet is a CSV. It puts a `'` before uploaded text that a spreadsheet would run as a formula or turn into a number. That keeps rule 3, as no uploaded character is changed or lost.
+- There's no quota on what a clerk uploads.
 - A line ends at LF or CR LF. The line ending, and a byte-order mark at the start of the file, aren't part of its text.
 - A blank line, a header, and a field with quotes or spaces around it are malformed.
 - A file that's empty, isn't UTF-8 or has a NUL is refused whole, and so is a form with several files.
