@@ -1,12 +1,11 @@
-import json
 import keys
 import tasks
 import server/scenarios { Reply, TestClient, anonymous, as_user }
 import server/test_db
 import server/two_worlds
 import ./desk {
-  add_clerk, administrator, credentials, is_signed_in, new_clerk, password_of, try_sign_in,
-  with_server,
+  add_clerk, administrator, credentials, is_signed_in, new_clerk, password_of, request_change,
+  signed_in_with, try_sign_in, with_server,
 }
 
 with scenarios
@@ -42,11 +41,6 @@ test "a name is given out once, even if it's asked for twice at once" {
   with_server(() => {
     expect tasks.map_index(2, _ => add_clerk("ann").status()).sorted() == [201, 409]
   })
-}
-
-fn request_change(client: TestClient, old_password: Str, new_password: Str) -> Reply {
-  body = json.object().put("old_password", old_password).put("new_password", new_password)
-  client.put("/password", body.finish())
 }
 
 fn try_change(client: TestClient, old_password: Str, new_password: Str) -> Int {
@@ -148,7 +142,7 @@ fn expect_judged_alike(password: Str) {
     usual = password_of(long_name)
     added = administrator().post("/clerks", credentials(long_name, password))
     if added.status() == 201 {
-      clerk = as_user(long_name).with_login(try_sign_in(long_name, password))
+      clerk = signed_in_with(long_name, password)
       expect try_change(clerk, password, usual) == 204
       expect try_change(desk.signed_in(long_name), usual, password) == 204
     } else {
@@ -216,7 +210,7 @@ table accented(accent: Accent) -> Str {
 // Adds Ann with this password, and signs her in.
 fn ann_with(password: Str) -> TestClient {
   expect administrator().post("/clerks", credentials("ann", password)).status() == 201
-  as_user("ann").with_login(try_sign_in("ann", password))
+  signed_in_with("ann", password)
 }
 
 // Signing in says whether a password is the current one, and a change has to agree.

@@ -22,6 +22,9 @@ pub fn administrator() -> TestClient {
   as_user("administrator").with_header("authorization", "Bearer {admin_token}")
 }
 
+// The administrator chooses this one, and the clerk replaces it with the next.
+pub fn first_password_of(name: Str) -> Text { "first password of {name}" }
+
 pub fn password_of(name: Str) -> Text { "the password of {name}" }
 
 pub fn credentials(name: Str, password: Str) -> Text {
@@ -29,7 +32,7 @@ pub fn credentials(name: Str, password: Str) -> Text {
 }
 
 pub fn add_clerk(name: Str) -> Reply {
-  administrator().post("/clerks", credentials(name, password_of(name)))
+  administrator().post("/clerks", credentials(name, first_password_of(name)))
 }
 
 pub fn try_sign_in(name: Str, password: Str) -> Reply {
@@ -37,12 +40,26 @@ pub fn try_sign_in(name: Str, password: Str) -> Reply {
 }
 
 // Each call begins another session, as at another terminal.
-pub fn signed_in(name: Str) -> TestClient {
-  as_user(name).with_login(try_sign_in(name, password_of(name)))
+pub fn signed_in_with(name: Str, password: Str) -> TestClient {
+  as_user(name).with_login(try_sign_in(name, password))
 }
 
-pub fn new_clerk(name: Str) -> TestClient {
+pub fn signed_in(name: Str) -> TestClient { signed_in_with(name, password_of(name)) }
+
+pub fn request_change(client: TestClient, old_password: Str, new_password: Str) -> Reply {
+  body = json.object().put("old_password", old_password).put("new_password", new_password)
+  client.put("/password", body.finish())
+}
+
+// Adds a clerk, and signs them in with their first password.
+pub fn newcomer(name: Str) -> TestClient {
   expect add_clerk(name).status() == 201
+  signed_in_with(name, first_password_of(name))
+}
+
+// Adds a clerk, who makes their password their own and signs in with it.
+pub fn new_clerk(name: Str) -> TestClient {
+  expect request_change(newcomer(name), first_password_of(name), password_of(name)).status() == 204
   signed_in(name)
 }
 

@@ -24,9 +24,12 @@ has() {
 }
 
 for name in ann bo; do
-  credentials="{\"name\": \"$name\", \"password\": \"the password of $name\"}"
+  first="first password of $name" own="the password of $name"
+  credentials="{\"name\": \"$name\", \"password\": \"$first\"}"
   call 201 administrator /clerks --json "$credentials" -H "Authorization: Bearer $ADMIN_TOKEN"
   call 204 "$name" /session --json "$credentials"
+  call 204 "$name" /password -X PUT --json "{\"old_password\": \"$first\", \"new_password\": \"$own\"}"
+  call 204 "$name" /session --json "{\"name\": \"$name\", \"password\": \"$own\"}"
 done
 
 # The most lines, all accepted.
