@@ -13,8 +13,9 @@ import server/verbs
 
 // ## Callers
 
-// In order of rank, since the library knows a role by its number.
-pub type Role = clerk | administrator
+// In order of rank, since the library knows a role by its number. A newcomer is a clerk who has yet
+// to change their password, so the administrator may know it.
+pub type Role = newcomer | clerk | administrator
 
 // A clerk's id is their name, which can't have parentheses.
 const administrator_id: Str = "(administrator)"
@@ -34,23 +35,53 @@ pub fn sign_in(request: http.SignInRequest, admin_token: keys.Key) -> auth.SignI
     return auth.by_proof_lookup(proof, _ => :found(copy administrator_id, Int(Role.administrator)))
   }
 
+  // The role comes from the same read as the hash that the session has to match. If it were read
+  // later, a session from the first password could get the role that came with the second.
   session.identify(request, session_rules, name => {
-    (_, hash) = find_credentials(name) else return :unknown
-    :found(session.Stamp { hash }, name, Int(Role.clerk))
+    found = find_account(name) else return :unknown
+    :found(session.Stamp { hash: found.password_hash }, name, Int(found.role()))
   })
 }
 
-// A signed-in clerk. The administrator outranks clerks, but can't do their work.
-pub check Clerk { pub readonly name: Text, pub readonly owner: auth.Owner }
+// A signed-in clerk, newcomer or not. They may look after their own sessions and password.
+pub check AnyClerk {
+  pub readonly name: Text,
+  pub readonly owner: auth.Owner,
+  pub readonly must_change_password: Bool,
+}
 
-pub Clerk is verbs.Caller<Text> {
+pub AnyClerk is verbs.Caller<Text> {
   checks = ["clerk"]
 
-  fn admit(take by: SignedIn<Text>, _given: (), edit _tx: verbs.NoDatabase) -> Clerk {
-    if by.role != Int(Role.clerk) { fail error.forbidden("Only a clerk can do that.") }
-    Clerk { name: by.id, owner: by.owner() }
+  fn admit(take by: SignedIn<Text>, _given: (), edit _tx: verbs.NoDatabase) -> AnyClerk {
+    must_change_password = by.role == Int(Role.newcomer)
+    if not must_change_password and by.role != Int(Role.clerk) { fail not_a_clerk() }
+    AnyClerk { name: by.id, owner: by.owner(), must_change_password }
   }
 }
+
+// A signed-in clerk whose password is their own. Nobody else can reach a batch.
+pub check Clerk { pub readonly name: Text }
+
+pub Clerk is verbs.Caller<Text> {
+  checks = ["clerk", "own_password"]
+
+  // `admit` would refuse a newcomer too, but the library turns that into a 409 if they repeat an
+  // idempotency key from before they had to change their password.
+  fn enter(by: SignedIn<Text>, _request: http.Request) {
+    if by.role == Int(Role.newcomer) {
+      fail error.forbidden("Change your password first.", code: "must_change_password")
+    }
+  }
+
+  fn admit(take by: SignedIn<Text>, _given: (), edit _tx: verbs.NoDatabase) -> Clerk {
+    if by.role != Int(Role.clerk) { fail not_a_clerk() }
+    Clerk { name: by.id }
+  }
+}
+
+// The administrator outranks clerks, but can't do their work.
+fn not_a_clerk() -> error.Error { error.forbidden("Only a clerk can do that.") }
 
 // ## Tables
 
@@ -65,13 +96,19 @@ pub fn all_clerks(administrator: Staff<Text>) -> sql.Writable<Clerks, sql.Everyo
   Clerks.whole().for_staff(administrator)
 }
 
-pub fn own_account(clerk: Clerk) -> sql.Writable<Clerks> { Clerks.writable(clerk.owner) }
+pub fn own_account(clerk: AnyClerk) -> sql.Writable<Clerks> { Clerks.writable(clerk.owner) }
 
-data Credentials is Row { name: Text, password_hash: Text }
+data Account is Row { name: Text, password_hash: Text, must_change_password: Bool }
+
+fn Account.role(self) -> Role {
+  if @must_change_password { :newcomer } else { :clerk }
+}
+
+fn find_account(name: Str) -> Account? { Clerks.whole().any_owner_lookup<Account>("name", name) }
 
 // Returns a clerk's name and password hash, which is the pair that server/account asks for.
 pub fn find_credentials(name: Str) -> (Text, Text)? {
-  clerk = try Clerks.whole().any_owner_lookup<Credentials>("name", name)
+  clerk = try find_account(name)
   (clerk.name, clerk.password_hash)
 }
 

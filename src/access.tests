@@ -22,16 +22,18 @@ fn set_up_pair(name: Str) -> Customer {
       .status()
     == 204
 
+  newcomer = desk.newcomer("{name}-new")
   Customer {
-    people: [uploader, signer],
+    people: [uploader, signer, newcomer],
     staff: [administrator()],
     staff_only: ["/clerks"],
     refused: [
       (administrator(), "/batches/*"),
+      (newcomer, "/* except /session/* /password /healthz"),
       (signed_out, all_but_public),
       (left_open, all_but_public),
     ],
-    never_sees: [([uploader, signer], "select password_hash from clerk")],
+    never_sees: [([uploader, signer, newcomer], "select password_hash from clerk")],
   }
 }
 

@@ -6,7 +6,7 @@ import server/db
 import server/http { Created, Staff }
 import server/session
 import server/verbs { Verbs }
-import ./access { Clerk }
+import ./access { AnyClerk }
 import ./password
 
 pub fn add_routes(edit router: http.Router<Text>) {
@@ -50,9 +50,9 @@ fn create_clerk(
 
 data PasswordChange is Json { old_password: password.Typed, new_password: password.Typed }
 
-// The administrator knows a clerk's first password, and could sign off in their name until it's
-// changed. So a change ends all of the clerk's sessions.
-fn change_password(clerk: Clerk, request: http.Request, change: PasswordChange) {
+// Someone else may know the old password, as the administrator does a first one. So a change ends
+// all of the clerk's sessions.
+fn change_password(clerk: AnyClerk, request: http.Request, change: PasswordChange) {
   _ = account.change_password_with_rules(
     request,
     clerk.owner,
@@ -68,7 +68,8 @@ fn change_password(clerk: Clerk, request: http.Request, change: PasswordChange) 
 
       db.transaction(tx => {
         count = tx.execute_and_count("""
-          update {access.own_account(clerk)} set password_hash = {new_hash}
+          update {access.own_account(clerk)}
+          set password_hash = {new_hash}, must_change_password = false
           where password_hash = {old_hash}
           """)
         if count == 0 { fail error.conflict("The password has just been changed.") }

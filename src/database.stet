@@ -116,5 +116,12 @@ pub Migrations is db.Schema {
         end $$
         """,
     ).ignorable(),
+
+    // Nothing recorded earlier changes, so the clerks who are already there have to make one too.
+    // An earlier build would let them reach batches without it, so it mustn't start.
+    db.step(
+      "add_must_change_password",
+      "alter table clerk add must_change_password boolean not null default true",
+    ).block_rollback(),
   ]
 }

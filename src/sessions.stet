@@ -7,10 +7,10 @@ import server/http { Anyone, NoLimit, Request, Response }
 import server/session
 import server/session_sql
 import server/verbs { Verbs }
-import ./access { Clerk, session_rules }
+import ./access { AnyClerk, session_rules }
 
 pub fn add_routes(edit router: http.Router<Text>) {
-  router.read("GET /session", (clerk: Clerk) => Current { name: clerk.name })
+  router.read("GET /session", show_current)
   router.write("DELETE /session", sign_out)
 
   router.with(access.password_routes, group => {
@@ -19,7 +19,11 @@ pub fn add_routes(edit router: http.Router<Text>) {
   })
 }
 
-data Current is Json { name: Text }
+data Current is Json { name: Text, must_change_password: Bool }
+
+fn show_current(clerk: AnyClerk) -> Current {
+  Current { name: clerk.name, must_change_password: clerk.must_change_password }
+}
 
 // `authenticate` slows down a guesser, so the route needs no limit of its own.
 fn sign_in(_: Anyone<NoLimit>, request: Request) -> Response {
@@ -29,13 +33,13 @@ fn sign_in(_: Anyone<NoLimit>, request: Request) -> Response {
   session.begin(request, verified, session_rules, http.empty(204))
 }
 
-fn sign_out(_: Clerk, request: Request) -> Response {
+fn sign_out(_: AnyClerk, request: Request) -> Response {
   session.end_current(request, session_rules, http.empty(204))
 }
 
 // This asks for the password, so that whoever finds an abandoned session can't use it to sign the
 // real clerk out.
-fn end_others(clerk: Clerk, request: Request) {
+fn end_others(clerk: AnyClerk, request: Request) {
   password = account.password_in(request)
   verified = account.authenticate(request, clerk.name, password, access.find_credentials)
       // A 401 would tell the client that its session had ended.
