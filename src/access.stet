@@ -112,6 +112,13 @@ pub fn find_credentials(name: Str) -> (Text, Text)? {
   (clerk.name, clerk.password_hash)
 }
 
+// Says whether a caller who was let in as a newcomer is no longer one.
+pub fn has_replaced_first_password(clerk: AnyClerk) -> Bool {
+  clerk.must_change_password
+    and find_account(clerk.name) is some(now)
+    and not now.must_change_password
+}
+
 // It's one office, so every clerk sees every batch.
 pub type Batches {}
 

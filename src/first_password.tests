@@ -1,6 +1,8 @@
 import keys
+import sql
+import tasks
 import server/db
-import server/scenarios { Reply, TestClient, kill, start }
+import server/scenarios { Reply, TestClient, kill, start, wait }
 import server/test_db
 import ./desk {
   administrator, credentials, first_password_of, good_line, is_signed_in, new_batch, new_clerk,
@@ -107,12 +109,10 @@ test "one clerk's change does nothing for another" {
   })
 }
 
-// Takes the database back to how it was before changes were recorded.
-fn undo_migration() {
+fn alter_database(statements: [sql.Statement]) {
   with db.Pool = db.new_pool(), db.Db = test_db.of_scene() {
     db.transaction(tx => {
-      tx.execute("alter table clerk drop must_change_password")
-      tx.execute("delete from st_step where name = 'add_must_change_password'")
+      for statement in statements { tx.execute(statement) }
     })
   }
 }
@@ -125,7 +125,12 @@ test "a clerk who's signed in during the upgrade changes their password once, an
     before = bo.get(path).body
 
     kill()
-    undo_migration()
+
+    // This takes the database back to how it was before changes were recorded.
+    alter_database([
+      "alter table clerk drop must_change_password",
+      "delete from st_step where name = 'add_must_change_password'",
+    ])
     start([])
     expect must_change(bo) and try_batch_routes(bo, path).all(is_told_to_change)
     expect is_told_to_change(keyed.post("{path}/sign-off", ""))
@@ -140,5 +145,103 @@ test "a clerk who's signed in during the upgrade changes their password once, an
     start([])
     expect not must_change(later) and later.get("/batches").status() == 200
     expect must_change(desk.signed_in("ann"))
+  })
+}
+
+// ## During the change
+
+fn change_first(client: TestClient) -> Reply {
+  request_change(client, first_password_of("bo"), password_of("bo"))
+}
+
+fn expect_untouched() {
+  expect test_db.rows("select uploaded_by, status from batch") == [["ann", "accepted"]]
+}
+
+test "requests that overlap the change don't reach a batch, however they fall" {
+  set_time_limit(5m)
+  body_time = each(0s, 30ms, 1.5s, 10s)
+  with_server(() => {
+    (path, bo) = (new_batch(new_clerk("ann"), good_line), newcomer("bo"))
+    other = signed_in_with("bo", first_password_of("bo"))
+    slow = other.with_slow_body(body_time)
+
+    // Rounds begin every few milliseconds, from before the change until after it.
+    (changed, rounds) = tasks.all(
+      () => {
+        wait(20ms)
+        change_first(bo)
+      },
+      () => tasks.map_index(60, i => {
+        wait(5ms * i)
+        [desk.upload(slow, good_line), slow.post("{path}/sign-off", "padding"), other.get(path)]
+      }),
+    )
+
+    expect changed.status() == 204
+    expect rounds.all(
+      replies => replies.all(reply => is_told_to_change(reply) or reply.status() == 401)
+    )
+    expect is_told_to_change(rounds[0][0]) and rounds[59][0].status() == 401
+    expect_untouched()
+  })
+}
+
+test "a first password's session doesn't reach a batch, whatever fails during the change" {
+  set_time_limit(5m)
+  with_server(() => {
+    (path, bo) = (new_batch(new_clerk("ann"), good_line), newcomer("bo"))
+    other = signed_in_with("bo", first_password_of("bo"))
+    (changed, during) = simulate(
+      () => tasks.all(
+        () => change_first(bo),
+        () => [other.get(path), other.post("{path}/sign-off", ""), other.get(path)],
+      )
+    )
+
+    expect during.all(reply => reply.end is not :status(200))
+    expect try_batch_routes(other, path).all(reply => reply.end is not :status(200 | 201))
+    expect_untouched()
+    if changed.end is :status(204) {
+      expect try_sign_in("bo", first_password_of("bo")).status() == 401
+    }
+  })
+}
+
+test "if the administrator and the clerk replace a first password at once, just one of them does" {
+  with_server(() => {
+    first = first_password_of("bo")
+    (clients, chosen) =
+      ([newcomer("bo"), signed_in_with("bo", first)], ["bo's own choice", "the administrator's"])
+    statuses = tasks.map_index(2, i => request_change(clients[i], first, chosen[i]).status())
+    expect statuses.count(status => status == 204) == 1
+    for i, status in statuses {
+      expect try_sign_in("bo", chosen[i]).status() == (if status == 204 { 204 } else { 401 })
+    }
+  })
+}
+
+// Ending the others stamps this session with the hash that its request's password matched.
+test "a first password's session isn't renewed by ending the others with the second password" {
+  with_server(() => {
+    bo = newcomer("bo")
+    other = signed_in_with("bo", first_password_of("bo"))
+    slow = other.with_slow_body(1.5s)
+    (renewal, _) = tasks.all(
+      () => slow.post("/session/end-others", credentials("bo", password_of("bo"))),
+      () => {
+        // The new password is saved, but then the database fails to end the sessions.
+        wait(100ms)
+        alter_database([
+          "create function fails() returns trigger language plpgsql as $$ begin raise 'down'; end $$",
+          "create trigger fails before delete on st_session execute function fails()",
+        ])
+        expect change_first(bo).status() == 500
+        alter_database(["drop function fails cascade"])
+      },
+    )
+
+    expect other.get("/batches").status() == 401 and renewal.status() == 401
+    expect desk.signed_in("bo").get("/batches").status() == 200
   })
 }

@@ -47,5 +47,9 @@ fn end_others(clerk: AnyClerk, request: Request) {
     fail error.forbidden("That password is wrong.")
   }
 
+  // This session goes on under the password that was just given. So if it was opened with a first
+  // password that has since been replaced, it would become one that reaches batches.
+  if access.has_replaced_first_password(clerk) { fail error.new(401) }
+
   db.transaction(tx => session_sql.end_others(edit tx, request, verified, session_rules))
 }
