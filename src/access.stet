@@ -75,6 +75,9 @@ pub Clerk is verbs.Caller<Text> {
   }
 
   fn admit(take by: SignedIn<Text>, _given: (), edit _tx: verbs.NoDatabase) -> Clerk {
+    claim succeeds == (by.role == Int(Role.clerk))
+    claim if succeeds { result.name == old by.id }
+
     if by.role != Int(Role.clerk) { fail not_a_clerk() }
     Clerk { name: by.id }
   }

@@ -53,6 +53,15 @@ data PasswordChange is Json { old_password: password.Typed, new_password: passwo
 // Someone else may know the old password, as the administrator does a first one. So a change ends
 // all of the clerk's sessions.
 fn change_password(clerk: AnyClerk, request: http.Request, change: PasswordChange) {
+  // A refused password is never saved, and ends no session.
+  claim before db.transaction(_) {
+    any password.Typed.refusal(new, current, name) returned none {
+      new == change.new_password and current == change.old_password and name == clerk.name
+    }
+  }
+
+  claim before session.end_all(_) { db.transaction returned _ }
+
   _ = account.change_password_with_rules(
     request,
     clerk.owner,

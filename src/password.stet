@@ -18,6 +18,8 @@ pub type Refusal = is_name | is_current
 
 // Returns why this can't take the place of `current`, as the password of the clerk with this name.
 pub fn Typed.refusal(self, current: Typed, name: Str) -> Refusal? {
+  claim if result is none { unicode.nfc(@text) != unicode.nfc(current.text) }
+
   if @is_name(name) {
     :is_name
   } else if @as_hashed() == current.as_hashed() {
