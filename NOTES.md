@@ -7,20 +7,22 @@ None.
 1. An account number whose check digit would come out as ten is never accepted, whatever its last digit is.
 2. If I swap two adjacent, different digits of a valid number, it's rejected.
 3. I only ever see an account number as it was uploaded. None is corrected, padded or trimmed.
-4. A batch is never marked ready by the clerk who uploaded it.
+4. I never mark ready a batch if I uploaded it or any batch that led to it.
 5. A batch with a rejected line is never ready.
 6. Once my session has gone idle, or I've ended it, nobody can use it.
-7. A stored batch's counts are true of its lines. Nothing in it is added, edited or deleted afterward, apart from its sign-off.
+7. A stored batch's counts are true of its lines. Nothing in it is added, edited or deleted afterward, apart from its sign-off, or which batch replaced it.
 8. If I'm told that an account is wrong, it is, and the digit that I'm told was expected is the one that fits it.
 9. If I'm told that my password was changed, the old one no longer signs me in, and neither does my name.
-10. Nobody reads, uploads or signs off a batch in my name until I've changed my first password. A session that was opened with it never reaches a batch.
+10. Nobody reads, uploads, corrects or signs off a batch in my name until I've changed my first password. A session that was opened with it never reaches a batch.
+11. A correction never alters, drops, repeats or reorders a line that was accepted, and every difference from the first file shows in the changes.
+12. A batch is replaced once at most, even if clerks act at once, so one upload never leads to two ready batches.
 
 ## Other rules
 - Every clerk who has changed their first password sees every batch.
 - Until then, each route under `/batches` gives them 403 `must_change_password`, whether or not the batch exists. Nothing is stored, and an idempotency key isn't used up. Their routes for sessions and passwords all work.
 - A clerk who was added before changes were recorded has to make one too, once. Their batches and sign-offs stay as they are.
 - The administrator adds clerks, and can do nothing else. Nobody can remove a clerk or reset a forgotten password.
-- One rejected line makes the whole batch `rejected`, so the branch has to send a new file.
+- One rejected line makes the whole batch `rejected`, so the branch has to send a correction.
 - A remainder-ten account is a bad check digit with no expected digit, since no digit would do.
 - The sheet is a CSV. It puts a `'` before uploaded text that a spreadsheet would run as a formula or turn into a number. That keeps rule 3, as no uploaded character is changed or lost.
 - There's no quota on what a clerk uploads.
@@ -29,6 +31,13 @@ None.
 - A file that's empty, isn't UTF-8 or has a NUL is refused whole, and so is a form with several files.
 - Any nine digits that pass the check are an account, even 000000000, and a transfer may be from an account to itself.
 - A file that's uploaded twice makes two batches, unless both requests have the same `idempotency-key` header. For a day, that clerk's further uploads under the key get 409 `already_done`, without the verdicts. That goes for a different file too, which isn't stored.
+- A correction has an upload's rules for files and keys. A key that was used for either is used up for both.
+- In a correction, only the exact word `drop` drops a line. `3,DROP` gives line 3 that text, and `3,` makes it blank. A blank line in the file itself is a `bad_correction`.
+- A correction may give a line the text that it already has, and still counts as one of the ten.
+- Toward a corrected batch's 4 MiB, every line counts one byte for its ending, even the last.
+- A line that has only moved up, or is back to its first text, isn't among the changes.
+- For `digit_written_in`, only a text with three fields has accounts, and a digit was expected only where the line's problems gave one. That can be on a malformed line.
+- Only the exact value `true` confirms digits. Any other is the same as leaving `digits_confirmed` out.
 - A clerk's name is 1 to 64 lower-case letters, digits, dots, underscores or hyphens. Signing in ignores its case.
 - A password has at least 8 characters, and isn't a common one. Nor is it the clerk's name, in any mix of capitals or with spaces around it.
 - A new password can't be the current one, however its accents are encoded, but may be an older one.
