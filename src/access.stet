@@ -127,7 +127,7 @@ pub type Batches {}
 
 Batches is tables.Shared {
   name = "batch"
-  fixed = ["file_name", "uploaded_by", "uploaded_at", "line_count", "rejected_count"]
+  fixed = ["file_name", "uploaded_by", "uploaded_at", "line_count", "rejected_count", "replaces"]
 }
 
 pub Batches is row_ids.Table {
@@ -139,7 +139,7 @@ pub type Lines {}
 
 Lines is tables.Shared {
   name = "batch_line"
-  fixed = ["batch_id", "number", "text", "verdict", "problems"]
+  fixed = ["batch_id", "number", "first_number", "text", "verdict", "problems"]
 }
 
 pub fn batches(_: Clerk) -> sql.Writable<Batches, sql.Everyone> { Batches.rows() }

@@ -4,8 +4,9 @@ import sql { Row }
 import server/row_ids { Id }
 import ./access { Batches }
 
-// A batch is accepted if all of its lines are, and ready once a second clerk has signed it off.
-pub type Status = rejected | accepted | ready
+// A batch is accepted if all of its lines are, and ready once a second clerk has signed it off. A
+// rejected one is replaced once it has been corrected.
+pub type Status = rejected | replaced | accepted | ready
 pub Status is Json
 pub Status is Row
 
@@ -19,6 +20,8 @@ pub data Batch is Json, Row {
   rejected_count: Int,
   signed_off_by: Text?,
   signed_off_at: Moment?,
+  replaces: Id<Batches>?,
+  replaced_by: Id<Batches>?,
 }
 
 pub type Refusal = has_rejected_lines | already_ready | own_batch
@@ -27,7 +30,7 @@ pub fn Batch.sign_off_refusal(self, clerk_name: Str) -> Refusal? {
   claim (result is none) == (@status is :accepted and clerk_name != @uploaded_by)
 
   match @status {
-    :rejected => :has_rejected_lines
+    :rejected | :replaced => :has_rejected_lines
     :ready => :already_ready
     :accepted => if clerk_name == @uploaded_by { :own_batch } else { none }
   }

@@ -123,5 +123,42 @@ pub Migrations is db.Schema {
       "add_must_change_password",
       "alter table clerk add must_change_password boolean not null default true",
     ).block_rollback(),
+
+    // The two foreign keys make a batch and its replacement name each other, so neither can have a
+    // second. A generated column can't be altered, so `status` is made again, with its index.
+    // An earlier build can't read the new status, and only keeps a batch's last uploader from
+    // signing it off, so it mustn't start.
+    db.step(
+      "add_replacements",
+      """
+        alter table batch
+          add replaces bigint,
+          add replaced_by bigint,
+          add unique (id, replaces),
+          add unique (id, replaced_by),
+          add constraint replaces_an_earlier_batch check (replaces < id),
+          add constraint replaced_only_if_rejected check (replaced_by is null or rejected_count > 0),
+          drop status;
+        alter table batch
+          add constraint replaces_is_mutual foreign key (replaces, id)
+            references batch (id, replaced_by) initially deferred,
+          add constraint replaced_by_is_mutual foreign key (replaced_by, id)
+            references batch (id, replaces),
+          add status text not null generated always as (
+            case when signed_off_by is not null then 'ready'
+              when rejected_count = 0 then 'accepted'
+              when replaced_by is not null then 'replaced'
+              else 'rejected' end) stored;
+        create index batch_by_status on batch (status, id)
+        """,
+    ).block_rollback(),
+    db_rules.on_update(
+      "replaces_is_final",
+      "batch",
+      "new.replaces is not distinct from old.replaces",
+    ),
+
+    // This is null in a first upload, where it's the line's own number.
+    db.step("add_first_number", "alter table batch_line add first_number bigint"),
   ]
 }

@@ -159,3 +159,38 @@ test "no function of ours can be made to check the wrong table" {
     expect paths.filter(row => row[1] != "search_path=public, pg_temp") == []
   })
 }
+
+// ## Replacements
+
+// Adds a batch of one line, which says that it replaces another.
+fn add_replacement(id: Int, replaces: Int) -> List<sql.Statement> {
+  [
+    """
+      insert into batch (id, file_name, uploaded_by, line_count, rejected_count, replaces)
+      values ({id}, 'a.csv', 'ann', 1, 1, {replaces})
+      """,
+    "insert into batch_line values ({id}, 1, 'some text', 'malformed', '[]', 1)",
+  ]
+}
+
+fn replace_batch(id: Int, by: Int) -> List<sql.Statement> {
+  add_replacement(by, id) + ["update batch set replaced_by = {by} where id = {id}"]
+}
+
+test "the database lets only a rejected batch be replaced, and only once" {
+  with_server(() => {
+    ann = new_clerk("ann")
+    _ = (new_batch(ann, "oops"), new_batch(ann, good_line))
+    expect breaks("replaced_only_if_rejected", replace_batch(2, 3))
+    expect breaks("replaces_an_earlier_batch", replace_batch(3, 3))
+    expect breaks("replaces_is_mutual", add_replacement(3, 1))
+    expect breaks("replaced_by_is_mutual", ["update batch set replaced_by = 2 where id = 1"])
+
+    expect refusal(replace_batch(1, 3)) is none
+    expect ann.get("/batches/1").text_at("batch.status") == "replaced"
+    expect breaks("replaces_is_mutual", add_replacement(4, 1))
+    expect breaks("replaces_is_mutual", replace_batch(1, 4))
+    expect breaks("replaces_is_mutual", ["update batch set replaced_by = null"])
+    expect breaks("replaces_is_final", ["update batch set replaces = null, replaced_by = null"])
+  })
+}
