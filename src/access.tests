@@ -12,6 +12,7 @@ const all_but_public: Str = "/* except /session /healthz"
 fn set_up_pair(name: Str) -> Customer {
   (uploader, signer) = (new_clerk(name), new_clerk("{name}-second"))
   _ = new_batch(uploader, "a malformed line from {name}")
+  _ = desk.corrected(uploader, new_batch(uploader, "a line to correct"), "1,a line from {name}")
   _ = new_batch(uploader, good_line)
   _ = signer.post("{new_batch(uploader, good_line)}/sign-off", "")
   _ = signer.get("/batches?after={signer.get("/batches?limit=1").text_at("next")}")

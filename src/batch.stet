@@ -35,3 +35,16 @@ pub fn Batch.sign_off_refusal(self, clerk_name: Str) -> Refusal? {
     :accepted => if clerk_name == @uploaded_by { :own_batch } else { none }
   }
 }
+
+pub const max_corrections = 10
+
+pub type Uncorrectable = not_rejected | already_replaced | too_many_corrections
+
+// `earlier` has the batches that led to this one, so there's one for each correction.
+pub fn Batch.correction_refusal(self, earlier: [Batch]) -> Uncorrectable? {
+  match @status {
+    :accepted | :ready => :not_rejected
+    :replaced => :already_replaced
+    :rejected => if earlier.size >= max_corrections { :too_many_corrections } else { none }
+  }
+}

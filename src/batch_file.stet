@@ -18,6 +18,11 @@ pub fn read(file: [u8]) -> List<Line> {
     file.utf8() is some(text) and are_judged(result, text.lines())
   }
 
+  judge(split(file))
+}
+
+// Returns the text of each line, from an upload or a correction.
+pub fn split(file: [u8]) -> List<Str> {
   // Such bytes can't be stored or shown as they are, and replacing them could alter a number.
   text = file.utf8() else fail Unreadable.not_text
   if file.has(0) { fail Unreadable.not_text }
@@ -25,7 +30,10 @@ pub fn read(file: [u8]) -> List<Line> {
   uploaded = text.lines()
   if uploaded.is_empty() { fail Unreadable.empty }
   if uploaded.size > max_lines { fail Unreadable.too_many_lines }
+  uploaded
+}
 
+pub fn judge(uploaded: [Str]) -> List<Line> {
   var lines = List<Line>()
   for index, line in uploaded {
     problems = transfer.problems(line)

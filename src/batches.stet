@@ -13,6 +13,8 @@ import server/verbs { Verbs }
 import ./access { Batches, Clerk, Lines }
 import ./batch { Batch, Status }
 import ./batch_file { Line }
+import ./correction
+import ./history
 import ./rejects
 import ./transfer { Problem, Verdict }
 
@@ -24,6 +26,7 @@ pub fn add_routes(edit router: http.Router<Text>) {
   router.with(http.Options { cpu: 3s }, whole_batch => {
     whole_batch.with(http.Options { max_body: max_upload_bytes }, group => {
       group.change("POST /batches", upload)
+      group.change("POST /batches/:id/corrections", correct)
     })
 
     whole_batch.query("GET /batches/:id", show)
@@ -40,14 +43,15 @@ Report is row_ids.Searchable { skip lines }  // They last as long as their batch
 data StoredLine is Row {
   batch_id: Id<Batches>,
   number: Int,
+  first_number: Int?,  // It's none in a first upload.
   text: Text,
   verdict: Verdict,
   problems: json.AsText<List<Problem>>,
 }
 
-fn StoredLine.of(batch_id: Id<Batches>, line: Line) -> StoredLine {
+fn StoredLine.of(batch_id: Id<Batches>, line: Line, first_number: Int? = none) -> StoredLine {
   Line { number, text, verdict, problems } = line
-  StoredLine { batch_id, number, text, verdict, problems: json.AsText(problems) }
+  StoredLine { batch_id, number, first_number, text, verdict, problems: json.AsText(problems) }
 }
 
 fn StoredLine.line(self) -> Line {
@@ -72,18 +76,36 @@ fn upload(clerk: Clerk, edit tx: Tx, form: multipart.Form) -> Created<Report> {
     }
   }
 
-  // A second file is refused, so that nobody takes it to have been checked.
-  [file] = form.files else fail error.bad_request("Send exactly one file.", code: "not_one_file")
+  file = only_file(form)
   lines = batch_file.read(file.content) catch e { fail unreadable(e) }
-  rejected_count = lines.count(line => line.verdict is not :accepted)
-
-  added = row.required(tx.execute_one<Batch>("""
-    insert into {access.batches(clerk)} (file_name, uploaded_by, line_count, rejected_count)
-    values ({file.header.client_file_name}, {clerk.name}, {lines.size}, {rejected_count})
-    returning *
-    """))
+  added = add_batch(edit tx, clerk, file, lines, replaces: none)
   _ = tx.insert_all(access.lines(clerk), lines.map(line => StoredLine.of(added.id, line)))
   Created(Report { batch: added, lines })
+}
+
+// A second file is refused, so that nobody takes it to have been checked.
+fn only_file(form: multipart.Form) -> read multipart.UploadedFile {
+  if form.files.size != 1 {
+    fail error.bad_request("Send exactly one file.", code: "not_one_file")
+  }
+
+  form.files[0]
+}
+
+// The caller has to store the lines.
+fn add_batch(
+  edit tx: Tx,
+  clerk: Clerk,
+  file: multipart.UploadedFile,
+  lines: [Line],
+  replaces: Id<Batches>?,
+) -> Batch {
+  rejected_count = lines.count(line => line.verdict is not :accepted)
+  row.required(tx.execute_one<Batch>("""
+    insert into {access.batches(clerk)} (file_name, uploaded_by, line_count, rejected_count, replaces)
+    values ({file.header.client_file_name}, {clerk.name}, {lines.size}, {rejected_count}, {replaces})
+    returning *
+    """))
 }
 
 fn unreadable(why: batch_file.Unreadable) -> error.Error {
@@ -92,6 +114,55 @@ fn unreadable(why: batch_file.Unreadable) -> error.Error {
     :not_text => error.bad_request("The file isn't UTF-8 text.", code: "{why}")
     :too_many_lines =>
       error.new(413, "The file has over {batch_file.max_lines} lines.", code: "{why}")
+  }
+}
+
+// The id is read late, since an upload's refusals come before any 404.
+fn correct(
+  clerk: Clerk,
+  edit tx: Tx,
+  id: http.Later<Id<Batches>>,
+  form: multipart.Form,
+) -> Created<Report> {
+  file = only_file(form)
+  entries = batch_file.split(file.content) catch e { fail unreadable(e) }
+
+  // A second correction waits for this lock, and then finds that the batch has been replaced.
+  found = error.found(tx.find_for_update<Batch>(access.batches(clerk), id.read()))
+  earlier = history.earlier_batches(edit tx, clerk, found)
+  if found.correction_refusal(earlier) is some(why) { fail uncorrectable(why) }
+
+  rejected = history.traced_lines(edit tx, clerk, found)
+  drafts = correction.apply(rejected, entries) catch e { fail not_applied(e) }
+  lines = batch_file.judge(drafts.map(draft => draft.text[..]))
+
+  added = add_batch(edit tx, clerk, file, lines, replaces: found.id)
+  stored =
+    List.filled_by(lines.size, at => StoredLine.of(added.id, lines[at], drafts[at].first_number))
+  _ = tx.insert_all(access.lines(clerk), stored)
+  tx.must_change(
+    "update {access.batches(clerk)} set replaced_by = {added.id} where id = {found.id}"
+  )
+  Created(Report { batch: added, lines })
+}
+
+fn uncorrectable(why: batch.Uncorrectable) -> error.Error {
+  match why {
+    :not_rejected => error.conflict("The batch has no rejected lines.", code: "{why}")
+    :already_replaced => error.conflict("The batch has already been replaced.", code: "{why}")
+    :too_many_corrections =>
+      error.conflict("{batch.max_corrections} corrections have led to the batch.", code: "{why}")
+  }
+}
+
+fn not_applied(why: correction.Refusal) -> error.Error {
+  match why {
+    :bad_correction(position) => error.bad_request(
+      "The file's line {position} has to be the number of a rejected line that isn't named above it, a comma, and then drop or the new text.",
+      code: "bad_correction",
+    )
+    :nothing_left => error.bad_request("Every line would be dropped.", code: "nothing_left")
+    :too_large => error.new(413, "The corrected batch would be over 4 MiB.", code: "too_large")
   }
 }
 

@@ -71,17 +71,30 @@ pub fn is_signed_in(client: TestClient) -> Bool {
 
 pub const good_line: Str = "123456782,000000012,5.00"
 
-pub fn post_form(client: TestClient, parts: [multipart.Part]) -> Reply {
+pub fn post_form(client: TestClient, parts: [multipart.Part], path: Str = "/batches") -> Reply {
   form = multipart.encode(parts) catch _ { panic("a test gives its parts plain names") }
-  client.with_header("content-type", form.content_type)
-    .call_with_bytes("POST", "/batches", form.body)
+  client.with_header("content-type", form.content_type).call_with_bytes("POST", path, form.body)
 }
 
 pub fn upload(client: TestClient, file: [u8]) -> Reply {
   post_form(client, [:file("file", "{client.name}'s batch.csv", "text/csv", file)])
 }
 
+fn path_of(reply: Reply) -> Text { "/batches/{reply.int_at("batch.id")}" }
+
 // Uploads a file, and returns the new batch's path.
-pub fn new_batch(client: TestClient, file: [u8]) -> Text {
-  "/batches/{upload(client, file).int_at("batch.id")}"
+pub fn new_batch(client: TestClient, file: [u8]) -> Text { path_of(upload(client, file)) }
+
+pub fn correct(client: TestClient, path: Str, file: [u8]) -> Reply {
+  name = "{client.name}'s corrections.csv"
+  post_form(client, [:file("file", name, "text/csv", file)], "{path}/corrections")
+}
+
+// Corrects a batch, and returns the new batch's path.
+pub fn corrected(client: TestClient, path: Str, file: [u8]) -> Text {
+  path_of(correct(client, path, file))
+}
+
+pub fn is_refused(reply: Reply, status: Int, code: Str) -> Bool {
+  reply.status() == status and reply.text_at("code") == code
 }

@@ -21,6 +21,7 @@ import ./sessions
 // `mark_ready`.
 claim never uses Db.write except [
   batches.upload,
+  batches.correct,
   batches.mark_ready,
   clerks.create_clerk,
   clerks.change_password,

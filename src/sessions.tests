@@ -161,7 +161,8 @@ fn try_everything(client: TestClient, path: Str) -> List<Int> {
     client.get("/batches").status(),
     client.get(path).status(),
     client.get("{path}/rejected.csv").status(),
-    desk.upload(client, good_line).status(),
+    desk.upload(client, "oops").status(),
+    desk.correct(client, "/batches/2", "1,{good_line}").status(),  // That's the upload above.
     client.post("{path}/sign-off", "").status(),
     end_others_from(client),
     client.put("/password", password_change).status(),
@@ -179,7 +180,7 @@ test "a live session can do everything" {
     (ann, path) = (new_clerk("ann"), desk.new_batch(new_clerk("bo"), good_line))
 
     // The new password ends the session, so it's too late to sign out.
-    expect try_everything(ann, path) == [200, 200, 200, 200, 201, 200, 204, 204, 401]
+    expect try_everything(ann, path) == [200, 200, 200, 200, 201, 201, 200, 204, 204, 401]
   })
 }
 
@@ -192,10 +193,10 @@ test "a session that's over can do nothing, even after a restart" {
     end_session(ann, ending)
 
     before = saved_rows()
-    expect try_everything(ann, path) == List.filled(9, 401)
+    expect try_everything(ann, path) == List.filled(10, 401)
     kill()
     start([])
-    expect try_everything(ann, path) == List.filled(9, 401)
+    expect try_everything(ann, path) == List.filled(10, 401)
     expect saved_rows() == before
   })
 }
@@ -245,11 +246,12 @@ test "a sign-off that arrives just after a change of password is refused" {
   })
 }
 
-type Write = upload | sign_off | end_others | change_password
+type Write = upload | correct | sign_off | end_others | change_password
 
 fn try_write(client: TestClient, write: Write, path: Str, password: Str) -> Int {
   match write {
     :upload => desk.upload(client, good_line).status()
+    :correct => desk.correct(client, path, "1,{good_line}").status()
     :sign_off => client.post("{path}/sign-off", "padding").status()
     :end_others => end_others_from(client, password)
     :change_password => {
@@ -269,7 +271,8 @@ test "a write that began before its session was ended saves nothing" {
   // It has the right password, so that only the end of its session can stop it.
   password = if ending is :password_changed { "a new password" } else { "the password of ann" }
   with_server(() => {
-    (ann, path) = (new_clerk("ann"), desk.new_batch(new_clerk("bo"), good_line))
+    file: Str = if write is :correct { "oops" } else { good_line }
+    (ann, path) = (new_clerk("ann"), desk.new_batch(new_clerk("bo"), file))
     (slow, arrival) = (ann.with_slow_body(1.5s), Clock.now() + 1.5s)
     (status, (before, successor)) = tasks.all(
       () => try_write(slow, write, path, password),

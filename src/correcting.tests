@@ -1,0 +1,199 @@
+// Corrects batches through the server.
+import csv
+import json
+import keys
+import multipart
+import tasks
+import server/scenarios { Reply, TestClient, anonymous }
+import server/test_db
+import ./desk {
+  administrator, correct, corrected, good_line, is_refused, new_batch, new_clerk, post_form,
+  with_server,
+}
+import ./batch_file
+
+with scenarios
+with Keys, keys.KeyChecks = desk.server_keys()
+
+const first_file: Str = """
+  from,to,amount
+  123456782,000000012,125.00
+  213456782,000000012,9.50
+  000000024,000000050,0040.00
+  000000036,000000024,0007.25
+  """
+
+const first_correction: Str = "3,123456782,000000012,9.50\n1,drop"
+
+fn stored_batch_count() -> Int { test_db.rows("select id from batch").size }
+
+fn texts(reply: Reply) -> List<Text> {
+  List.filled_by(reply.int_at("lines.size"), at => reply.text_at("lines.{at}.text"))
+}
+
+fn sheet_numbers(client: TestClient, path: Str) -> List<Text> {
+  csv.rows(client.get("{path}/rejected.csv").body, ',')[1..].map(row => row[0])
+}
+
+fn listed(client: TestClient, status: Str) -> List<Text> {
+  page = client.get("/batches?status={status}")
+  List.filled_by(page.int_at("items.size"), at => "/batches/{page.int_at("items.{at}.id")}")
+}
+
+test "a correction makes a new batch, and the old one is kept as replaced" {
+  with_server(() => {
+    (ann, bo) = (new_clerk("ann"), new_clerk("bo"))
+    a = new_batch(ann, first_file)
+    before = ann.get(a)
+    expect not before.contains("replace")
+
+    reply = correct(bo, a, first_correction)
+    b = "/batches/{reply.int_at("batch.id")}"
+    expect reply.status() == 201 and ann.get(b).body == reply.body
+    expect reply.text_at("batch.status") == "rejected"
+      and reply.text_at("batch.uploaded_by") == "bo"
+    expect reply.text_at("batch.file_name") == "bo's corrections.csv"
+    expect reply.int_at("batch.replaces") == before.int_at("batch.id")
+    expect not reply.contains("replaced_by")
+    expect reply.int_at("batch.line_count") == 4 and reply.int_at("batch.rejected_count") == 1
+    expect reply.json_at("lines") == json.encode(batch_file.read("""
+      123456782,000000012,125.00
+      123456782,000000012,9.50
+      000000024,000000050,0040.00
+      000000036,000000024,0007.25
+      """))
+    expect sheet_numbers(ann, b) == ["3"]
+
+    after = ann.get(a)
+    expect after.text_at("batch.status") == "replaced" and not after.contains("replaces")
+    expect after.int_at("batch.replaced_by") == reply.int_at("batch.id")
+    expect after.int_at("batch.line_count") == 5 and after.int_at("batch.rejected_count") == 3
+    expect after.json_at("lines") == before.json_at("lines")
+    expect sheet_numbers(ann, a) == ["1", "3", "4"]
+    expect listed(ann, "rejected") == [b] and listed(ann, "replaced") == [a]
+  })
+}
+
+test "a bad correction is refused by its position, and a replaced batch takes no other" {
+  with_server(() => {
+    bo = new_clerk("bo")
+    a = new_batch(bo, first_file)
+    b = corrected(bo, a, first_correction)
+    for (file, position) in [
+      ("4,drop", 1),
+      ("5,drop", 1),
+      ("03,drop", 1),
+      ("3", 1),
+      ("3,drop\n3,drop", 2),
+    ] {
+      reply = correct(bo, b, file)
+      expect is_refused(reply, 400, "bad_correction") and reply.contains("line {position} ")
+    }
+
+    expect is_refused(correct(bo, a, "4,drop"), 409, "already_replaced")
+    expect listed(bo, "rejected") == [b] and stored_batch_count() == 2
+  })
+}
+
+test "an upload's refusals come first, then the batch's, and then those of the file's lines" {
+  with_server(() => {
+    ann = new_clerk("ann")
+    (accepted, replaced) = (new_batch(ann, good_line), new_batch(ann, "oops"))
+    rejected = corrected(ann, replaced, "1,oops")
+    file: multipart.Part = :file("file", "a.csv", "text/csv", "1,oops".bytes)
+    for path in ["/batches/999", "/batches/not-a-number", accepted, replaced, rejected] {
+      expect correct(anonymous(), path, "").status() == 401
+      expect correct(administrator(), path, "").status() == 403
+      expect ann.post("{path}/corrections", "1,oops", :text).status() == 415
+      expect is_refused(post_form(ann, [file, file], "{path}/corrections"), 400, "not_one_file")
+      expect is_refused(correct(ann, path, ""), 400, "empty")
+      expect is_refused(correct(ann, path, concat(["1,", [0xff]])), 400, "not_text")
+      expect is_refused(correct(ann, path, concat(["1,", [0]])), 400, "not_text")
+      expect is_refused(correct(ann, path, "\n".repeat(100_001)), 413, "too_many_lines")
+    }
+
+    expect correct(ann, "/batches/999", "bad").status() == 404
+    expect correct(ann, "/batches/not-a-number", "bad").status() == 404
+    expect is_refused(correct(ann, accepted, "bad"), 409, "not_rejected")
+    expect is_refused(correct(ann, replaced, "bad"), 409, "already_replaced")
+    expect stored_batch_count() == 3
+  })
+}
+
+test "ten corrections can lead to a batch, and none can leave it empty" {
+  with_server(() => {
+    ann = new_clerk("ann")
+    var path = new_batch(ann, "oops")
+    expect is_refused(correct(ann, path, "1,drop"), 400, "nothing_left")
+
+    path = corrected(ann, path, "1, 123456782,000000012,1.00")
+    expect texts(ann.get(path)) == [" 123456782,000000012,1.00"]
+    expect ann.get(path).text_at("lines.0.verdict") == "malformed"
+
+    for _ in 0..9 { path = corrected(ann, path, "1,oops") }
+    for file in ["1,oops", "1,{good_line}", "bad"] {
+      expect is_refused(correct(ann, path, file), 409, "too_many_corrections")
+    }
+
+    expect listed(ann, "rejected") == [path] and stored_batch_count() == 11
+  })
+}
+
+// These would be lost if the new batch were written out as a file and read again.
+test "a byte-order mark, a final CR and a blank last line stay in a corrected batch" {
+  with_server(() => {
+    ann = new_clerk("ann")
+    path = new_batch(ann, "header\n\u{feff}{good_line}\n{good_line}\r\r\nb\nc")
+    expect texts(correct(ann, path, "\u{feff}1,drop\r\n4,d\r\r\n5,\r\n"))
+      == ["\u{feff}{good_line}", "{good_line}\r", "d\r", ""]
+  })
+}
+
+// The test of roles can't try this, since a batch can only be corrected once.
+test "a correction's reply has nobody's password hash" {
+  with_server(() => {
+    reply = correct(new_clerk("bo"), new_batch(new_clerk("ann"), "oops"), "1,{good_line}")
+    expect reply.status() == 201
+    for row in test_db.rows("select password_hash from clerk") {
+      expect row[0] is some(hash) and not reply.contains(hash)
+    }
+  })
+}
+
+test "of eight corrections at once, one replaces the batch" {
+  with_server(() => {
+    clerks = [new_clerk("ann"), new_clerk("bo"), new_clerk("cy"), new_clerk("di")]
+    path = new_batch(clerks[0], "oops")
+    replies = tasks.map_index(8, i => correct(clerks[i % 4], path, "1,123456782,000000012,1.00"))
+    expect replies.count(reply => reply.status() == 201) == 1
+    expect replies.count(reply => is_refused(reply, 409, "already_replaced")) == 7
+    expect stored_batch_count() == 2
+  })
+}
+
+test "only a stored correction uses up its key, and it does for uploads too" {
+  with_server(() => {
+    ann = new_clerk("ann")
+    (path, keyed) = (new_batch(ann, "oops"), ann.with_header("idempotency-key", "monday"))
+    expect is_refused(correct(keyed, path, "2,drop"), 400, "bad_correction")
+    next = corrected(keyed, path, "1,again")
+    for tried in [path, next, "/batches/999"] {
+      expect is_refused(correct(keyed, tried, "1,again"), 409, "already_done")
+    }
+
+    expect is_refused(desk.upload(keyed, good_line), 409, "already_done")
+    expect stored_batch_count() == 2
+  })
+}
+
+test "a correction that's retried is stored once and whole, whatever fails" {
+  set_time_limit(5m)
+  with_server(() => {
+    ann = new_clerk("ann")
+    (path, file) = (new_batch(ann, "oops\n{good_line}"), "1,{good_line}")
+    _ = simulate(() => correct(ann, path, file))
+    _ = correct(ann, path, file)
+    expect test_db.rows("select status from batch order by id") == [["replaced"], ["accepted"]]
+    expect test_db.rows("select number from batch_line").size == 4
+  })
+}

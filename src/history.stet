@@ -1,0 +1,25 @@
+// Reads what led to a batch. None of that can change, so these take no locks.
+import server/db { Tx }
+import server/row
+import ./access { Clerk }
+import ./batch { Batch }
+import ./correction { Traced }
+
+// Returns the batches that led to this one, from the one that it replaces back to the first upload.
+pub fn earlier_batches(edit tx: Tx, clerk: Clerk, of: Batch) -> List<Batch> {
+  var earlier = List<Batch>(), next = of.replaces
+  while next is some(id) {
+    found = row.required(tx.find<Batch>(access.batches(clerk), id))
+    next = found.replaces
+    earlier.push(found)
+  }
+
+  earlier
+}
+
+pub fn traced_lines(edit tx: Tx, clerk: Clerk, of: Batch) -> List<Traced> {
+  tx.all<Traced>("""
+    select number, coalesce(first_number, number) as first_number, text, verdict
+    from {access.lines(clerk)} where batch_id = {of.id} order by number
+    """)
+}
