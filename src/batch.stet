@@ -1,4 +1,4 @@
-// A stored batch, without its lines, and who may sign it off.
+// A stored batch, without its lines, and when it can be signed off or corrected.
 import json { Json }
 import sql { Row }
 import server/row_ids { Id }
@@ -26,13 +26,18 @@ pub data Batch is Json, Row {
 
 pub type Refusal = has_rejected_lines | already_ready | own_batch
 
-pub fn Batch.sign_off_refusal(self, clerk_name: Str) -> Refusal? {
-  claim (result is none) == (@status is :accepted and clerk_name != @uploaded_by)
+// `earlier` has the batches that led to this one.
+pub fn Batch.sign_off_refusal(self, earlier: [Batch], clerk_name: Str) -> Refusal? {
+  claim (result is none)
+    == (@status is :accepted
+      and clerk_name != @uploaded_by
+      and every batch in earlier { clerk_name != batch.uploaded_by })
 
+  is_own = clerk_name == @uploaded_by or earlier.any(batch => clerk_name == batch.uploaded_by)
   match @status {
     :rejected | :replaced => :has_rejected_lines
     :ready => :already_ready
-    :accepted => if clerk_name == @uploaded_by { :own_batch } else { none }
+    :accepted => if is_own { :own_batch } else { none }
   }
 }
 
@@ -40,7 +45,7 @@ pub const max_corrections = 10
 
 pub type Uncorrectable = not_rejected | already_replaced | too_many_corrections
 
-// `earlier` has the batches that led to this one, so there's one for each correction.
+// Each correction on the way to this batch left one in `earlier`.
 pub fn Batch.correction_refusal(self, earlier: [Batch]) -> Uncorrectable? {
   match @status {
     :accepted | :ready => :not_rejected

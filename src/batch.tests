@@ -92,3 +92,14 @@ test "the database itself refuses a sign-off that breaks a rule" {
     expect not can_write_sign_off(accepted, "cy")
   })
 }
+
+test "the database itself refuses a sign-off by anyone who had a part in the batch" {
+  with_server(() => {
+    first = new_batch(new_clerk("ann"), "oops")
+    second = desk.corrected(new_clerk("bo"), first, "1,oops again")
+    id = desk.correct(new_clerk("cy"), second, "1,{good_line}").int_at("batch.id")
+    _ = desk.add_clerk("di")
+    for name in ["ann", "bo", "cy"] { expect not can_write_sign_off(id, name) }
+    expect can_write_sign_off(id, "di")
+  })
+}

@@ -210,7 +210,8 @@ fn sign_off(clerk: Clerk, edit tx: Tx, id: Id<Batches>) -> Batch {
   }
 
   found = error.found(tx.find_for_update<Batch>(access.batches(clerk), id))
-  if found.sign_off_refusal(clerk.name) is some(why) { fail refused(why) }
+  earlier = history.earlier_batches(edit tx, clerk, found)
+  if found.sign_off_refusal(earlier, clerk.name) is some(why) { fail refused(why) }
   mark_ready(edit tx, clerk, found)
 }
 

@@ -24,6 +24,7 @@ const first_file: Str = """
   """
 
 const first_correction: Str = "3,123456782,000000012,9.50\n1,drop"
+const second_correction: Str = "3,000000024,000000036,0040.00"
 
 fn stored_batch_count() -> Int { test_db.rows("select id from batch").size }
 
@@ -92,6 +93,39 @@ test "a bad correction is refused by its position, and a replaced batch takes no
 
     expect is_refused(correct(bo, a, "4,drop"), 409, "already_replaced")
     expect listed(bo, "rejected") == [b] and stored_batch_count() == 2
+  })
+}
+
+test "nobody who had a part in a batch can sign it off, and a replaced batch is never ready" {
+  with_server(() => {
+    (ann, bo, cy, di) = (new_clerk("ann"), new_clerk("bo"), new_clerk("cy"), new_clerk("di"))
+    a = new_batch(ann, first_file)
+    b = corrected(bo, a, first_correction)
+    c = corrected(cy, b, second_correction)
+    expect listed(di, "accepted") == [c]
+
+    for clerk in [ann, bo, cy] {
+      expect is_refused(clerk.post("{c}/sign-off", ""), 403, "own_batch")
+    }
+
+    for path in [a, b] {
+      expect is_refused(di.post("{path}/sign-off", ""), 409, "has_rejected_lines")
+    }
+
+    expect is_refused(correct(di, c, "1,drop"), 409, "not_rejected")
+    expect di.post("{c}/sign-off", "").status() == 200 and listed(di, "ready") == [c]
+    expect is_refused(correct(di, c, "1,drop"), 409, "not_rejected")
+  })
+}
+
+test "the first uploader can't sign off after ten corrections by someone else" {
+  with_server(() => {
+    (ann, bo) = (new_clerk("ann"), new_clerk("bo"))
+    var path = new_batch(ann, "oops")
+    for _ in 0..9 { path = corrected(bo, path, "1,oops") }
+    path = corrected(bo, path, "1,{good_line}")
+    expect is_refused(ann.post("{path}/sign-off", ""), 403, "own_batch")
+    expect new_clerk("cy").post("{path}/sign-off", "").status() == 200
   })
 }
 

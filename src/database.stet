@@ -160,5 +160,17 @@ pub Migrations is db.Schema {
 
     // This is null in a first upload, where it's the line's own number.
     db.step("add_first_number", "alter table batch_line add first_number bigint"),
+    db_rules.on_update(
+      "signer_had_no_part",
+      "batch",
+      """
+        not exists (
+          with recursive earlier as (
+            select replaces, uploaded_by from batch where id = new.replaces
+            union all
+            select batch.replaces, batch.uploaded_by from batch join earlier on batch.id = earlier.replaces)
+          select from earlier where earlier.uploaded_by = new.signed_off_by)
+        """,
+    ),
   ]
 }
