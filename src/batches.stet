@@ -13,6 +13,7 @@ import server/verbs { Verbs }
 import ./access { Batches, Clerk, Lines }
 import ./batch { Batch, Status }
 import ./batch_file { Line }
+import ./changes { Change }
 import ./correction
 import ./history
 import ./rejects
@@ -31,6 +32,7 @@ pub fn add_routes(edit router: http.Router<Text>) {
 
     whole_batch.query("GET /batches/:id", show)
     whole_batch.query("GET /batches/:id/rejected.csv", download_rejected)
+    whole_batch.query("GET /batches/:id/changes", show_changes)
   })
 
   router.read("GET /batches", list)
@@ -200,6 +202,14 @@ fn read_lines(edit tx: Tx, rows: sql.Rows<Lines>, of: Batch) -> List<Line> {
 
   tx.all<StoredLine>("select * from {rows} where batch_id = {of.id} order by number")
     .map(stored => stored.line())
+}
+
+data Changes is Json { changes: List<Change> }
+
+fn show_changes(clerk: Clerk, edit tx: Tx, id: Id<Batches>) -> Changes {
+  found = error.found(tx.find<Batch>(access.batches(clerk), id))
+  earlier = history.earlier_batches(edit tx, clerk, found)
+  Changes { changes: history.read_changes(edit tx, clerk, found, earlier) }
 }
 
 fn sign_off(clerk: Clerk, edit tx: Tx, id: Id<Batches>) -> Batch {

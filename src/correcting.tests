@@ -26,6 +26,8 @@ const first_file: Str = """
 const first_correction: Str = "3,123456782,000000012,9.50\n1,drop"
 const second_correction: Str = "3,000000024,000000036,0040.00"
 
+const no_changes: Str = `{"changes":[]}`
+
 fn stored_batch_count() -> Int { test_db.rows("select id from batch").size }
 
 fn texts(reply: Reply) -> List<Text> {
@@ -93,6 +95,25 @@ test "a bad correction is refused by its position, and a replaced batch takes no
 
     expect is_refused(correct(bo, a, "4,drop"), 409, "already_replaced")
     expect listed(bo, "rejected") == [b] and stored_batch_count() == 2
+  })
+}
+
+test "the changes are from the first file, over every correction since" {
+  with_server(() => {
+    ann = new_clerk("ann")
+    a = new_batch(ann, first_file)
+    b = corrected(new_clerk("bo"), a, first_correction)
+    c = corrected(new_clerk("cy"), b, second_correction)
+    entries = [
+      `{"first_number":1,"was":"from,to,amount","digit_written_in":false}`,
+      `{"first_number":3,"was":"213456782,000000012,9.50","number":2,"now":"123456782,000000012,9.50","digit_written_in":false}`,
+      `{"first_number":4,"was":"000000024,000000050,0040.00","number":3,"now":"000000024,000000036,0040.00","digit_written_in":false}`,
+    ]
+
+    expect ann.get("{a}/changes").body == no_changes
+    expect ann.get("{b}/changes").json_at("changes") == "[{entries[..2].join(",")}]"
+    expect ann.get("{c}/changes").json_at("changes") == "[{entries.join(",")}]"
+    expect ann.get("/batches/999/changes").status() == 404
   })
 }
 
@@ -165,6 +186,7 @@ test "ten corrections can lead to a batch, and none can leave it empty" {
     expect ann.get(path).text_at("lines.0.verdict") == "malformed"
 
     for _ in 0..9 { path = corrected(ann, path, "1,oops") }
+    expect ann.get("{path}/changes").body == no_changes
     for file in ["1,oops", "1,{good_line}", "bad"] {
       expect is_refused(correct(ann, path, file), 409, "too_many_corrections")
     }
@@ -229,5 +251,21 @@ test "a correction that's retried is stored once and whole, whatever fails" {
     _ = correct(ann, path, file)
     expect test_db.rows("select status from batch order by id") == [["replaced"], ["accepted"]]
     expect test_db.rows("select number from batch_line").size == 4
+  })
+}
+
+// ## Digits that were written in
+
+test "a digit that was expected of a later text than the first is still noticed" {
+  with_server(() => {
+    ann = new_clerk("ann")
+    second = corrected(ann, new_batch(ann, "21345678,000000012,9.50"), "1,213456782,000000012,9.50")
+    expect ann.get(second).text_at("batch.status") == "rejected"
+    expect ann.get(second).int_at("lines.0.problems.0.expected_digit") == 3
+
+    path = corrected(ann, second, "1,213456783,000000012,9.50")
+    expect ann.get(path).text_at("batch.status") == "accepted"
+    expect ann.get("{path}/changes").json_at("changes")
+      == `[{"first_number":1,"was":"21345678,000000012,9.50","number":1,"now":"213456783,000000012,9.50","digit_written_in":true}]`
   })
 }

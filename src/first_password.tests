@@ -25,6 +25,7 @@ fn try_batch_routes(client: TestClient, path: Str) -> List<Reply> {
     client.get("/batches"),
     client.get(path),
     client.get("{path}/rejected.csv"),
+    client.get("{path}/changes"),
     client.post("{path}/sign-off", ""),
     desk.upload(client, good_line),
     desk.correct(client, path, "1,{good_line}"),

@@ -3,6 +3,7 @@ import server/db { Tx }
 import server/row
 import ./access { Clerk }
 import ./batch { Batch }
+import ./changes { Change }
 import ./correction { Traced }
 
 // Returns the batches that led to this one, from the one that it replaces back to the first upload.
@@ -22,4 +23,18 @@ pub fn traced_lines(edit tx: Tx, clerk: Clerk, of: Batch) -> List<Traced> {
     select number, coalesce(first_number, number) as first_number, text, verdict
     from {access.lines(clerk)} where batch_id = {of.id} order by number
     """)
+}
+
+// `earlier` is what `earlier_batches` returned for this batch.
+pub fn read_changes(edit tx: Tx, clerk: Clerk, of: Batch, earlier: [Batch]) -> List<Change> {
+  first_batch = earlier.last() else return []
+  first = traced_lines(edit tx, clerk, first_batch)
+  var found = changes.between(first, traced_lines(edit tx, clerk, of))
+
+  changes.mark_written_in(edit found, first)
+  for batch in earlier[..earlier.size - 1] {
+    changes.mark_written_in(edit found, traced_lines(edit tx, clerk, batch))
+  }
+
+  found
 }

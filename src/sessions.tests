@@ -161,6 +161,7 @@ fn try_everything(client: TestClient, path: Str) -> List<Int> {
     client.get("/batches").status(),
     client.get(path).status(),
     client.get("{path}/rejected.csv").status(),
+    client.get("{path}/changes").status(),
     desk.upload(client, "oops").status(),
     desk.correct(client, "/batches/2", "1,{good_line}").status(),  // That's the upload above.
     client.post("{path}/sign-off", "").status(),
@@ -180,7 +181,7 @@ test "a live session can do everything" {
     (ann, path) = (new_clerk("ann"), desk.new_batch(new_clerk("bo"), good_line))
 
     // The new password ends the session, so it's too late to sign out.
-    expect try_everything(ann, path) == [200, 200, 200, 200, 201, 201, 200, 204, 204, 401]
+    expect try_everything(ann, path) == [200, 200, 200, 200, 200, 201, 201, 200, 204, 204, 401]
   })
 }
 
@@ -193,10 +194,10 @@ test "a session that's over can do nothing, even after a restart" {
     end_session(ann, ending)
 
     before = saved_rows()
-    expect try_everything(ann, path) == List.filled(10, 401)
+    expect try_everything(ann, path) == List.filled(11, 401)
     kill()
     start([])
-    expect try_everything(ann, path) == List.filled(10, 401)
+    expect try_everything(ann, path) == List.filled(11, 401)
     expect saved_rows() == before
   })
 }
