@@ -33,10 +33,10 @@ pub fn add_routes(edit router: http.Router<Text>) {
     whole_batch.query("GET /batches/:id", show)
     whole_batch.query("GET /batches/:id/rejected.csv", download_rejected)
     whole_batch.query("GET /batches/:id/changes", show_changes)
+    whole_batch.change("POST /batches/:id/sign-off", sign_off)
   })
 
   router.read("GET /batches", list)
-  router.change("POST /batches/:id/sign-off", sign_off)
 }
 
 data Report is Json { batch: Batch, lines: List<Line> }
@@ -212,7 +212,10 @@ fn show_changes(clerk: Clerk, edit tx: Tx, id: Id<Batches>) -> Changes {
   Changes { changes: history.read_changes(edit tx, clerk, found, earlier) }
 }
 
-fn sign_off(clerk: Clerk, edit tx: Tx, id: Id<Batches>) -> Batch {
+data Confirmation is http.Query { digits_confirmed: Text? = none }
+
+// The query is only read if there are digits to confirm, so that it changes nothing elsewhere.
+fn sign_off(clerk: Clerk, edit tx: Tx, id: Id<Batches>, query: http.Later<Confirmation>) -> Batch {
   // What `mark_ready` requires is true of the caller, and of the batch as it's stored.
   claim before mark_ready(_, signer, marked) {
     signer.name == clerk.name
@@ -222,7 +225,21 @@ fn sign_off(clerk: Clerk, edit tx: Tx, id: Id<Batches>) -> Batch {
   found = error.found(tx.find_for_update<Batch>(access.batches(clerk), id))
   earlier = history.earlier_batches(edit tx, clerk, found)
   if found.sign_off_refusal(earlier, clerk.name) is some(why) { fail refused(why) }
+
+  changed = history.read_changes(edit tx, clerk, found, earlier)
+  if changed.any(change => change.digit_written_in) and not confirms_digits(query) {
+    fail error.conflict(
+      "An expected digit was written into an account. Check the batch's changes, and then sign off with ?digits_confirmed=true.",
+      code: "confirm_digits",
+    )
+  }
+
   mark_ready(edit tx, clerk, found)
+}
+
+fn confirms_digits(query: http.Later<Confirmation>) -> Bool {
+  sent = query.read() catch error.Error { status: 400, .. } { return false }
+  sent.digits_confirmed == "true"
 }
 
 fn mark_ready(edit tx: Tx, signer: Clerk, marked: Batch) -> Batch {

@@ -256,7 +256,7 @@ test "a correction that's retried is stored once and whole, whatever fails" {
 
 // ## Digits that were written in
 
-test "a digit that was expected of a later text than the first is still noticed" {
+test "a digit that was expected of a later text than the first is noticed, and has to be confirmed" {
   with_server(() => {
     ann = new_clerk("ann")
     second = corrected(ann, new_batch(ann, "21345678,000000012,9.50"), "1,213456782,000000012,9.50")
@@ -267,5 +267,56 @@ test "a digit that was expected of a later text than the first is still noticed"
     expect ann.get(path).text_at("batch.status") == "accepted"
     expect ann.get("{path}/changes").json_at("changes")
       == `[{"first_number":1,"was":"21345678,000000012,9.50","number":1,"now":"213456783,000000012,9.50","digit_written_in":true}]`
+
+    bo = new_clerk("bo")
+    for query in ["", "?digits_confirmed=true"] {
+      expect is_refused(ann.post("{path}/sign-off{query}", ""), 403, "own_batch")
+      expect is_refused(bo.post("{second}/sign-off{query}", ""), 409, "has_rejected_lines")
+    }
+
+    expect is_refused(bo.post("{path}/sign-off", ""), 409, "confirm_digits")
+    expect listed(bo, "accepted") == [path]
+    expect bo.post("{path}/sign-off?digits_confirmed=true", "").status() == 200
+    expect is_refused(bo.post("{path}/sign-off", ""), 409, "already_ready")
+  })
+}
+
+const unconfirming_queries: List<Text> = [
+  "digits_confirmed=false",
+  "digits_confirmed=",
+  "digits_confirmed",
+  "digits_confirmed=1",
+  "digits_confirmed=TRUE",
+  "digits_confirmed=%ff",
+  "digits_confirmed=false&digits_confirmed=true",
+  "digits_confirmed=true&digits_confirmed=false",
+  "another=true",
+]
+
+test "only true confirms digits, and a refusal doesn't use up the signer's key" {
+  with_server(() => {
+    (ann, bo) = (new_clerk("ann"), new_clerk("bo").with_header("idempotency-key", "monday"))
+    first = new_batch(ann, "header\n000000012,213456782,9.50\noops")
+    second = corrected(ann, first, "1,drop\n2,000000012,213456783,9.50")
+
+    // A later correction to another line doesn't hide it.
+    path = corrected(ann, second, "2,{good_line}")
+    for query in unconfirming_queries {
+      expect is_refused(bo.post("{path}/sign-off?{query}", ""), 409, "confirm_digits")
+    }
+
+    expect bo.post("{path}/sign-off?digits_confirmed=true", "").status() == 200
+  })
+}
+
+test "the parameter changes nothing if no digit was written in" {
+  with_server(() => {
+    (ann, bo) = (new_clerk("ann"), new_clerk("bo"))
+    for query in unconfirming_queries + ["digits_confirmed=true"] {
+      mended = corrected(ann, new_batch(ann, "213456782,000000012,5.00"), "1,{good_line}")
+      for path in [mended, new_batch(ann, good_line)] {
+        expect bo.post("{path}/sign-off?{query}", "").status() == 200
+      }
+    }
   })
 }
