@@ -3,14 +3,17 @@ import csv
 import json
 import keys
 import multipart
+import sql
 import tasks
-import server/scenarios { Reply, TestClient, anonymous }
+import server/scenarios { Reply, TestClient, anonymous, kill, start }
 import server/test_db
 import ./desk {
   administrator, correct, corrected, good_line, is_refused, new_batch, new_clerk, post_form,
   with_server,
 }
 import ./batch_file
+import ./database
+import ./main
 
 with scenarios
 with Keys, keys.KeyChecks = desk.server_keys()
@@ -251,6 +254,41 @@ test "a correction that's retried is stored once and whole, whatever fails" {
     _ = correct(ann, path, file)
     expect test_db.rows("select status from batch order by id") == [["replaced"], ["accepted"]]
     expect test_db.rows("select number from batch_line").size == 4
+  })
+}
+
+// test/largest_corrections.sh makes the same correction to 100,000 lines.
+test "a batch from before corrections came can be corrected, and that outlasts a restart" {
+  set_time_limit(2m)
+  earlier_steps = database.Migrations.steps[..15]
+  old_rows: [Sql] = [
+    "insert into clerk values ('ann', 'a hash')",
+    """
+      do $$ begin
+        insert into batch (file_name, uploaded_by, line_count, rejected_count)
+        values ('old.csv', 'ann', 2500, 2500);
+        insert into batch_line
+        select 1, number, '213456782,000000012,9.50', 'bad_check_digit',
+          '[\{"field": "from", "reason": "wrong_check_digit", "expected_digit": 3}]'
+        from generate_series(1, 2500) number;
+      end $$
+      """,
+  ]
+
+  test_db.run(main.main, earlier_steps, inserts: old_rows, () => {
+    bo = new_clerk("bo")
+    expect listed(bo, "rejected") == ["/batches/1"]
+    file = List.filled_by(2_500, at => "{at + 1},123456782,000000012,9.50").join("\n")
+    expect correct(bo, "/batches/1", file).text_at("batch.status") == "accepted"
+
+    paths = ["/batches/1", "/batches/2", "/batches/2/changes"]
+    before = paths.map(path => bo.get(path).body)
+    expect before[2].count(`"digit_written_in":false`) == 2_500
+    expect not before[2].contains("true") and listed(bo, "replaced") == ["/batches/1"]
+
+    kill()
+    start([])
+    expect paths.map(path => bo.get(path).body) == before
   })
 }
 
