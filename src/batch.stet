@@ -47,6 +47,8 @@ pub type Uncorrectable = not_rejected | already_replaced | too_many_corrections
 
 // Each correction on the way to this batch left one in `earlier`.
 pub fn Batch.correction_refusal(self, earlier: [Batch]) -> Uncorrectable? {
+  claim (result is none) == (@status is :rejected and earlier.size < 10)
+
   match @status {
     :accepted | :ready => :not_rejected
     :replaced => :already_replaced

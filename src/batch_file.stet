@@ -34,6 +34,8 @@ pub fn split(file: [u8]) -> List<Str> {
 }
 
 pub fn judge(uploaded: [Str]) -> List<Line> {
+  claim are_judged(result, uploaded)
+
   var lines = List<Line>()
   for index, line in uploaded {
     problems = transfer.problems(line)

@@ -126,6 +126,41 @@ fn correct(
   id: http.Later<Id<Batches>>,
   form: multipart.Form,
 ) -> Created<Report> {
+  // Nothing is stored unless the batch was still rejected when it was locked.
+  claim before add_batch(_, _, _, _, replaces) {
+    any Tx.find_for_update<Batch>(_, _, _) returned stored {
+      stored is some(batch) and batch.status is :rejected and replaces == batch.id
+    }
+  }
+
+  // The reply has the corrected lines, judged as an upload's are, and those are what's stored.
+  claim if succeeds {
+    any correction.apply(_, _) returned drafts {
+      batch_file.are_judged(result.value.lines, drafts.map(draft => draft.text[..]))
+    }
+  }
+
+  claim if succeeds {
+    any Tx.insert_all<Lines, sql.Everyone, StoredLine>(_, _, items, _) returned _ {
+      items.map(stored => stored.line()) == result.value.lines
+        and every stored in items { stored.batch_id == result.value.batch.id }
+    }
+  }
+
+  claim before Tx.insert_all<Lines, sql.Everyone, StoredLine>(_, _, items, _) {
+    last correction.apply(_, _) returned drafts
+      and items.size == drafts.size
+      and every at, stored in items { stored.first_number == drafts[at].first_number }
+  }
+
+  claim before correction.apply(lines, sent) {
+    form.files is [file]
+      and file.content.utf8() is some(text)
+      and sent == text.lines()
+      and last history.traced_lines(_, _, _) returned stored
+      and lines == stored
+  }
+
   file = only_file(form)
   entries = batch_file.split(file.content) catch e { fail unreadable(e) }
 
@@ -220,6 +255,19 @@ fn sign_off(clerk: Clerk, edit tx: Tx, id: Id<Batches>, query: http.Later<Confir
   claim before mark_ready(_, signer, marked) {
     signer.name == clerk.name
       and any Tx.find_for_update<Batch>(_, _, _) returned stored { stored == some(marked) }
+  }
+
+  claim before mark_ready(_, signer, marked) {
+    any history.earlier_batches(_, _, of) returned earlier {
+      of == marked and every batch in earlier { batch.uploaded_by != signer.name }
+    }
+  }
+
+  claim before mark_ready(_, _, marked) {
+    any history.read_changes(_, _, of, _) returned changed {
+      of == marked
+        and (changed.all(change => not change.digit_written_in) or confirms_digits returned true)
+    }
   }
 
   found = error.found(tx.find_for_update<Batch>(access.batches(clerk), id))

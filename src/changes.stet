@@ -17,6 +17,35 @@ pub data Change is Json {
 // No change has `digit_written_in` yet. Call `mark_written_in` for each earlier batch, including
 // the first. They're taken one at a time, as there can be ten large ones.
 pub fn between(first: [Traced], current: [Traced]) -> List<Change> {
+  // Every line that's gone or different has a change, and each change is true.
+  claim every was in first {
+    if every line in current { line.first_number != was.first_number } {
+      any change in result {
+        is_of(change, was) and change.number is none and change.now is none
+      }
+    }
+  }
+
+  claim if correction.is_in_order(current) {
+    every was in first {
+      every line in current {
+        if line.first_number == was.first_number and line.text != was.text {
+          any change in result { is_of(change, was) and is_now(change, line) }
+        }
+      }
+    }
+  }
+
+  claim every change in result {
+    not change.digit_written_in
+      and any was in first { is_of(change, was) }
+      and if change.now is none {
+        change.number is none and every line in current { line.first_number != change.first_number }
+      } else {
+        change.now != change.was and any line in current { is_now(change, line) }
+      }
+  }
+
   places = places_in(current)
   var changes = List<Change>()
   for was in first {
@@ -41,6 +70,22 @@ pub fn between(first: [Traced], current: [Traced]) -> List<Change> {
 }
 
 pub fn mark_written_in(edit changes: List<Change>, earlier: [Traced]) {
+  claim changes.size == (old changes).size
+  claim every at, was in old changes {
+    changes[at] == Change { ..was, digit_written_in: changes[at].digit_written_in }
+  }
+
+  claim if correction.is_in_order(earlier) {
+    every at, was in old changes {
+      changes[at].digit_written_in
+        == (was.digit_written_in or any line in earlier {
+          line.first_number == was.first_number
+            and was.now is some(now)
+            and has_digit_written_in(line.text, now)
+        })
+    }
+  }
+
   places = places_in(earlier)
   for edit change in changes {
     if change.now is some(now)
@@ -53,12 +98,20 @@ pub fn mark_written_in(edit changes: List<Change>, earlier: [Traced]) {
 
 // Maps each line's number in the first file to its index.
 fn places_in(lines: [Traced]) -> Map<Int, Int> {
+  claim every line in lines { result.has(line.first_number) }
+  claim every number, at in result { 0 <= at < lines.size and lines[at].first_number == number }
+
   var places = Map<Int, Int>()
   for at, line in lines { places[line.first_number] = at }
   places
 }
 
 fn has_digit_written_in(earlier: Str, now: Str) -> Bool {
+  claim result
+    == (earlier.bytes.parts(',') is [earlier_from, earlier_to, _]
+      and now.bytes.parts(',') is [from, to, _]
+      and (has_new_last_digit(earlier_from, from) or has_new_last_digit(earlier_to, to)))
+
   (earlier_from, earlier_to) = accounts(earlier) else return false
   (from, to) = accounts(now) else return false
   is_written_in(earlier_from, from) or is_written_in(earlier_to, to)
@@ -75,4 +128,25 @@ fn is_written_in(earlier: [u8], now: [u8]) -> Bool {
     and now.size == 9
     and now[..8] == earlier[..8]
     and now[8] == '0' + expected
+}
+
+// ## Terms for the claims
+
+spec fn is_of(change: Change, was: Traced) -> Bool {
+  change.first_number == was.first_number and change.was == was.text
+}
+
+spec fn is_now(change: Change, line: Traced) -> Bool {
+  change.first_number == line.first_number
+    and change.number == line.number
+    and change.now == line.text
+}
+
+// This is the harm, with no mention of what was expected: a wrong account was made valid by
+// changing just its last digit.
+spec fn has_new_last_digit(earlier: [u8], now: [u8]) -> Bool {
+  account_number.is_nine_digits(earlier)
+    and account_number.is_valid(now)
+    and now[..8] == earlier[..8]
+    and now[8] != earlier[8]
 }

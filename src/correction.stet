@@ -18,10 +18,44 @@ pub const max_text_bytes = 4 << 20
 
 // `lines` is the whole batch, in order, and `file` is the lines of the correction.
 pub fn apply(lines: [Traced], file: [Str]) -> List<Draft> {
+  // Each line gets just what the file asks for.
+  claim if succeeds {
+    any read_fixes(read, sent) returned fixes {
+      read == lines and sent == file and result == fixed(lines, fixes)
+    }
+  }
+
+  // An accepted line is never altered or dropped, and no line is made up, repeated or moved.
+  claim if succeeds {
+    every line in lines {
+      if line.verdict is :accepted {
+        any draft in result {
+          draft.first_number == line.first_number and draft.text == line.text
+        }
+      }
+    }
+  }
+
+  claim if succeeds {
+    every draft in result {
+      any line in lines { line.first_number == draft.first_number }
+    }
+  }
+
+  claim if succeeds and is_in_order(lines) {
+    every a in 0..result.size {
+      every b in 0..a { result[b].first_number < result[a].first_number }
+    }
+  }
+
+  claim if succeeds { 1 <= result.sum(draft => draft.text.size + 1) <= 4_194_304 }
+
   fixes = read_fixes(lines, file)
 
   var drafts = List<Draft>(), bytes = 0
   for at, line in lines {
+    invariant drafts == fixed(lines[..at], fixes)
+
     text = match fixes[at] {
       :keep => line.text[..]
       :drop => continue
@@ -42,9 +76,33 @@ type Fix = keep | drop | rewrite(Text)
 // Returns what's to be done with each of the batch's lines.
 fn read_fixes(lines: [Traced], file: [Str]) -> List<Fix> {
   claim if succeeds { result.size == lines.size }
+  claim succeeds == every index in 0..file.size { is_sound(lines, file, index) }
+  claim if fails Refusal.bad_correction(position) {
+    1 <= position <= file.size
+      and not is_sound(lines, file, position - 1)
+      and every index in 0..position - 1 { is_sound(lines, file, index) }
+  }
+
+  claim if succeeds {
+    every entry in file {
+      parse(entry) is some((number, fix)) and result.get(number - 1) == fix
+    }
+  }
+
+  claim if succeeds {
+    every at, fix in result {
+      fix is :keep
+        or (lines[at].verdict is not :accepted
+          and any entry in file { parse(entry) == (at + 1, fix) })
+    }
+  }
 
   var fixes = List.filled(lines.size, Fix.keep)
   for index, entry in file {
+    invariant every at, fix in fixes {
+      fix is :keep or any above in 0..index { parse(file[above]) == (at + 1, fix) }
+    }
+
     bad = Refusal.bad_correction(index + 1)
     (number, fix) = parse(entry) else fail bad
     line = lines.get(number - 1) else fail bad
@@ -62,4 +120,33 @@ fn parse(entry: Str) -> (Int, Fix)? {
   if digits.starts_with("0") { return none }
   number = try digits.bytes.parse_digits(10)
   (number, if text == "drop" { :drop } else { :rewrite(text) })
+}
+
+// ## Terms for the claims
+
+pub spec fn is_in_order(lines: [Traced]) -> Bool {
+  every a in 0..lines.size {
+    every b in 0..a { lines[b].first_number < lines[a].first_number }
+  }
+}
+
+// The file's line names a rejected line, which none above it does.
+spec fn is_sound(lines: [Traced], file: [Str], index: Int) -> Bool {
+  file.get(index) is some(entry)
+    and parse(entry) is some((number, _))
+    and lines.get(number - 1) is some(line)
+    and line.verdict is not :accepted
+    and every above in 0..index {
+      not (parse(file[above]) is some((other, _)) and other == number)
+    }
+}
+
+spec fn fixed(lines: [Traced], fixes: [Fix]) -> [Draft] {
+  line = lines.last() else return []
+  above = fixed(lines[..lines.size - 1], fixes)
+  match fixes.get(lines.size - 1) else :keep {
+    :keep => above + [Draft { first_number: line.first_number, text: line.text }]
+    :drop => above
+    :rewrite(text) => above + [Draft { first_number: line.first_number, text }]
+  }
 }

@@ -8,14 +8,26 @@ import ./correction { Traced }
 
 // Returns the batches that led to this one, from the one that it replaces back to the first upload.
 pub fn earlier_batches(edit tx: Tx, clerk: Clerk, of: Batch) -> List<Batch> {
+  claim if succeeds { reaches_first_upload(of, result) }
+
   var earlier = List<Batch>(), next = of.replaces
   while next is some(id) {
+    invariant next == (earlier.last() else of).replaces
+    invariant earlier.is_empty() or of.replaces is not none
+    invariant every at in 0..earlier.size - 1 { earlier[at].replaces is not none }
+
     found = row.required(tx.find<Batch>(access.batches(clerk), id))
     next = found.replaces
     earlier.push(found)
   }
 
   earlier
+}
+
+// Each batch replaces another, apart from the last.
+pub spec fn reaches_first_upload(of: Batch, earlier: [Batch]) -> Bool {
+  (of.replaces is none) == (earlier.size == 0)
+    and every at, batch in earlier { (batch.replaces is none) == (at == earlier.size - 1) }
 }
 
 pub fn traced_lines(edit tx: Tx, clerk: Clerk, of: Batch) -> List<Traced> {
@@ -27,6 +39,9 @@ pub fn traced_lines(edit tx: Tx, clerk: Clerk, of: Batch) -> List<Traced> {
 
 // `earlier` is what `earlier_batches` returned for this batch.
 pub fn read_changes(edit tx: Tx, clerk: Clerk, of: Batch, earlier: [Batch]) -> List<Change> {
+  // No earlier batch is left out of the search for digits.
+  claim if succeeds { changes.mark_written_in.calls.size == earlier.size }
+
   first_batch = earlier.last() else return []
   first = traced_lines(edit tx, clerk, first_batch)
   var found = changes.between(first, traced_lines(edit tx, clerk, of))
