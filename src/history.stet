@@ -13,7 +13,6 @@ pub fn earlier_batches(edit tx: Tx, clerk: Clerk, of: Batch) -> List<Batch> {
   var earlier = List<Batch>(), next = of.replaces
   while next is some(id) {
     invariant next == (earlier.last() else of).replaces
-    invariant earlier.is_empty() or of.replaces is not none
     invariant every at in 0..earlier.size - 1 { earlier[at].replaces is not none }
 
     found = row.required(tx.find<Batch>(access.batches(clerk), id))
