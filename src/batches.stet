@@ -169,8 +169,8 @@ fn correct(
   earlier = history.earlier_batches(edit tx, clerk, found)
   if found.correction_refusal(earlier) is some(why) { fail uncorrectable(why) }
 
-  rejected = history.traced_lines(edit tx, clerk, found)
-  drafts = correction.apply(rejected, entries) catch e { fail not_applied(e) }
+  old_lines = history.traced_lines(edit tx, clerk, found)
+  drafts = correction.apply(old_lines, entries) catch e { fail not_applied(e) }
   lines = batch_file.judge(drafts.map(draft => draft.text[..]))
 
   added = add_batch(edit tx, clerk, file, lines, replaces: found.id)

@@ -14,7 +14,7 @@ pub data Draft { first_number: Int, text: Text }
 // A position is a line's number in the file of corrections.
 pub type Refusal = bad_correction(position: Int) | nothing_left | too_large
 
-pub const max_text_bytes = 4 << 20
+const max_text_bytes = 4 << 20
 
 // `lines` is the whole batch, in order, and `file` is the lines of the correction.
 pub fn apply(lines: [Traced], file: [Str]) -> List<Draft> {
@@ -24,6 +24,11 @@ pub fn apply(lines: [Traced], file: [Str]) -> List<Draft> {
       read == lines and sent == file and result == fixed(lines, fixes)
     }
   }
+
+  // The file is refused at its first line that's at fault, and only if there is one.
+  claim (fails Refusal.bad_correction(_))
+    == any index in 0..file.size { not is_sound(lines, file, index) }
+  claim if fails Refusal.bad_correction(position) { is_first_fault(lines, file, position) }
 
   // An accepted line is never altered or dropped, and no line is made up, repeated or moved.
   claim if succeeds {
@@ -77,11 +82,7 @@ type Fix = keep | drop | rewrite(Text)
 fn read_fixes(lines: [Traced], file: [Str]) -> List<Fix> {
   claim if succeeds { result.size == lines.size }
   claim succeeds == every index in 0..file.size { is_sound(lines, file, index) }
-  claim if fails Refusal.bad_correction(position) {
-    1 <= position <= file.size
-      and not is_sound(lines, file, position - 1)
-      and every index in 0..position - 1 { is_sound(lines, file, index) }
-  }
+  claim if fails Refusal.bad_correction(position) { is_first_fault(lines, file, position) }
 
   claim if succeeds {
     every entry in file {
@@ -139,6 +140,12 @@ spec fn is_sound(lines: [Traced], file: [Str], index: Int) -> Bool {
     and every above in 0..index {
       not (parse(file[above]) is some((other, _)) and other == number)
     }
+}
+
+spec fn is_first_fault(lines: [Traced], file: [Str], position: Int) -> Bool {
+  1 <= position <= file.size
+    and not is_sound(lines, file, position - 1)
+    and every index in 0..position - 1 { is_sound(lines, file, index) }
 }
 
 spec fn fixed(lines: [Traced], fixes: [Fix]) -> [Draft] {
