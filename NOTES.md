@@ -1,13 +1,13 @@
 # Notes
 
 ## Open questions about the spec
-None.
+- What should happen if a clerk is renamed to the password that they chose? The ticket has them sign in with the same password, but rule 9 says that their name doesn't sign them in. Rule 9 is kept: the rename succeeds, and that password gets 401 for as long as it's their name. They can change it in an open session, or the administrator can rename them again. Refusing the rename would tell the administrator the password.
 
 ## Rules that must always hold
 1. An account number whose check digit would come out as ten is never accepted, whatever its last digit is.
 2. If I swap two adjacent, different digits of a valid number, it's rejected.
 3. I only ever see an account number as it was uploaded. None is corrected, padded or trimmed.
-4. I never mark ready a batch if I uploaded it or any batch that led to it.
+4. I never mark ready a batch if I uploaded it or any batch that led to it, under any name that I've had.
 5. A batch with a rejected line is never ready.
 6. Once my session has gone idle, or I've ended it, nobody can use it.
 7. A stored batch's counts are true of its lines. Nothing in it is added, edited or deleted afterward, apart from its sign-off, or which batch replaced it.
@@ -16,12 +16,14 @@ None.
 10. Nobody reads, uploads, corrects or signs off a batch in my name until I've changed my first password. A session that was opened with it never reaches a batch.
 11. A correction never alters, drops, repeats or reorders a line that was accepted, and every difference from the first file shows in the changes.
 12. A batch is replaced once at most, even if clerks act at once, so one upload never leads to two ready batches.
+13. One name never stands for two different clerks, even if it's asked for twice at once.
+14. A refused rename changes nothing.
 
 ## Other rules
 - Every clerk who has changed their first password sees every batch.
 - Until then, each route under `/batches` gives them 403 `must_change_password`, whether or not the batch exists. Nothing is stored, and an idempotency key isn't used up. Their routes for sessions and passwords all work.
 - A clerk who was added before changes were recorded has to make one too, once. Their batches and sign-offs stay as they are.
-- The administrator adds clerks, and can do nothing else. Nobody can remove a clerk or reset a forgotten password.
+- The administrator adds and renames clerks, and can do nothing else. Nobody can remove a clerk or reset a forgotten password.
 - One rejected line makes the whole batch `rejected`, so the branch has to send a correction.
 - A remainder-ten account is a bad check digit with no expected digit, since no digit would do.
 - The sheet is a CSV. It puts a `'` before uploaded text that a spreadsheet would run as a formula or turn into a number. That keeps rule 3, as no uploaded character is changed or lost.
@@ -39,7 +41,9 @@ None.
 - For `digit_written_in`, only a text with three fields has accounts, and a digit was expected only where the line's problems gave one. That can be on a malformed line.
 - Only the exact value `true` confirms digits. Any other is the same as leaving `digits_confirmed` out.
 - A clerk's name is 1 to 64 lower-case letters, digits, dots, underscores or hyphens. Signing in ignores its case.
-- A password has at least 8 characters, and isn't a common one. Nor is it the clerk's name, in any mix of capitals or with spaces around it.
+- A batch shows the name that its clerk had when it was stored or signed off, even if the request began to arrive before a rename.
+- A rename ignores an `idempotency-key`, as adding a clerk does, so repeating one that worked gets 404. A key that a clerk has used stays used after they're renamed.
+- A password has at least 8 characters, and isn't a common one. Nor is it the clerk's present name, in any mix of capitals or with spaces around it. It may be an earlier name.
 - A new password can't be the current one, however its accents are encoded, but may be an older one.
 - A refused change leaves the password and every session as they were. A wrong old password gets 403, unless the new one is too short, too long or common, which gets 400 first.
 - An upload, a sign-off or any other change is refused if its session is ended while the request is still arriving.
