@@ -5,7 +5,9 @@ import error
 import keys
 import sql { Row }
 import server/auth
+import server/db
 import server/http { SignedIn, Staff }
+import server/row
 import server/row_ids
 import server/session
 import server/tables
@@ -17,7 +19,7 @@ import server/verbs
 // to change their password, so the administrator may know it.
 pub type Role = newcomer | clerk | administrator
 
-// A clerk's id is their name, which can't have parentheses.
+// A clerk's id is the name that they were added under, which can't have parentheses.
 const administrator_id: Str = "(administrator)"
 
 pub const session_rules = session.Rules { idle_timeout: 15m, lifetime: 12h }
@@ -37,15 +39,15 @@ pub fn sign_in(request: http.SignInRequest, admin_token: keys.Key) -> auth.SignI
 
   // The role comes from the same read as the hash that the session has to match. If it were read
   // later, a session from the first password could get the role that came with the second.
-  session.identify(request, session_rules, name => {
-    found = find_account(name) else return :unknown
-    :found(session.Stamp { hash: found.password_hash }, name, Int(found.role()))
+  session.identify(request, session_rules, id => {
+    found = find_account(id) else return :unknown
+    :found(session.Stamp { hash: found.password_hash }, id, Int(found.role()))
   })
 }
 
 // A signed-in clerk, newcomer or not. They may look after their own sessions and password.
 pub check AnyClerk {
-  pub readonly name: Text,
+  pub readonly id: Text,
   pub readonly owner: auth.Owner,
   pub readonly must_change_password: Bool,
 }
@@ -56,7 +58,7 @@ pub AnyClerk is verbs.Caller<Text> {
   fn admit(take by: SignedIn<Text>, _given: (), edit _tx: verbs.NoDatabase) -> AnyClerk {
     must_change_password = by.role == Int(Role.newcomer)
     if not must_change_password and by.role != Int(Role.clerk) { fail not_a_clerk() }
-    AnyClerk { name: by.id, owner: by.owner(), must_change_password }
+    AnyClerk { id: by.id, owner: by.owner(), must_change_password }
   }
 }
 
@@ -92,33 +94,55 @@ pub type Clerks {}
 
 Clerks is tables.OfMember {
   name = "clerk"
-  member_column = "name"
+  member_column = "id"
+}
+
+// Every name that a clerk has had, including their present one.
+pub type ClerkNames {}
+
+ClerkNames is tables.OfMember {
+  name = "clerk_name"
+  member_column = "clerk_id"
 }
 
 pub fn all_clerks(administrator: Staff<Text>) -> sql.Writable<Clerks, sql.Everyone> {
   Clerks.whole().for_staff(administrator)
 }
 
+pub fn all_names(administrator: Staff<Text>) -> sql.Writable<ClerkNames, sql.Everyone> {
+  ClerkNames.whole().for_staff(administrator)
+}
+
 pub fn own_account(clerk: AnyClerk) -> sql.Writable<Clerks> { Clerks.writable(clerk.owner) }
 
-data Account is Row { name: Text, password_hash: Text, must_change_password: Bool }
+pub fn present_name(clerk: AnyClerk) -> Text {
+  row.required(db.one<Text>("select name from {Clerks.readable(clerk.owner)}"))
+}
+
+data Account is Row { id: Text, password_hash: Text, must_change_password: Bool }
 
 fn Account.role(self) -> Role {
   if @must_change_password { :newcomer } else { :clerk }
 }
 
-fn find_account(name: Str) -> Account? { Clerks.whole().any_owner_lookup<Account>("name", name) }
+fn find_account(id: Str) -> Account? { Clerks.whole().any_owner_lookup<Account>("id", id) }
 
-// Returns a clerk's name and password hash, which is the pair that server/account asks for.
-pub fn find_credentials(name: Str) -> (Text, Text)? {
-  clerk = try find_account(name)
-  (clerk.name, clerk.password_hash)
+// Returns a clerk's id and password hash, which is the pair that server/account asks for.
+pub fn find_credentials(id: Str) -> (Text, Text)? {
+  clerk = try find_account(id)
+  (clerk.id, clerk.password_hash)
+}
+
+// The same, for whoever has this name now.
+pub fn find_credentials_by_name(name: Str) -> (Text, Text)? {
+  clerk = try Clerks.whole().any_owner_lookup<Account>("name", name)
+  (clerk.id, clerk.password_hash)
 }
 
 // Says whether a caller who was let in as a newcomer is no longer one.
 pub fn has_replaced_first_password(clerk: AnyClerk) -> Bool {
   clerk.must_change_password
-    and find_account(clerk.name) is some(now)
+    and find_account(clerk.id) is some(now)
     and not now.must_change_password
 }
 

@@ -2,7 +2,7 @@
 import error
 import json { Json }
 import server/account
-import server/db
+import server/db { Tx }
 import server/http { Created, Staff }
 import server/session
 import server/verbs { Verbs }
@@ -35,18 +35,25 @@ fn create_clerk(
   rules = account.PasswordRules {}
   added = account.sign_up_with_rules(request, new.name, new.password, rules, (name, hash) => {
     db.transaction(tx => {
-      count = tx.execute_and_count("""
-        insert into {clerks} (name, password_hash) values ({name}, {hash})
-        on conflict (name) do nothing
-        """)
-      if count == 0 {
-        fail error.conflict("That name is taken.", code: "name_taken")
-      }
+      if not take_name(edit tx, administrator, name, clerk_id: name) { fail name_taken() }
+      tx.execute("insert into {clerks} (id, name, password_hash) values ({name}, {name}, {hash})")
     })
   })
 
   Created(Added { name: added.user })
 }
+
+// Makes the name that clerk's for good, unless anyone has ever had it. If another request is taking
+// it, this waits to see whether that commits.
+fn take_name(edit tx: Tx, administrator: Staff<Text>, name: Str, clerk_id: Str) -> Bool {
+  count = tx.execute_and_count("""
+    insert into {access.all_names(administrator)} (name, clerk_id) values ({name}, {clerk_id})
+    on conflict do nothing
+    """)
+  count == 1
+}
+
+fn name_taken() -> error.Error { error.conflict("That name is taken.", code: "name_taken") }
 
 data PasswordChange is Json { old_password: password.Typed, new_password: password.Typed }
 
@@ -56,7 +63,9 @@ fn change_password(clerk: AnyClerk, request: http.Request, change: PasswordChang
   // A refused password is never saved, and ends no session.
   claim before db.transaction(_) {
     any password.Typed.refusal(new, current, name) returned none {
-      new == change.new_password and current == change.old_password and name == clerk.name
+      new == change.new_password
+        and current == change.old_password
+        and any access.present_name(of) returned present { of.id == clerk.id and name == present }
     }
   }
 
@@ -71,9 +80,8 @@ fn change_password(clerk: AnyClerk, request: http.Request, change: PasswordChang
     access.find_credentials,
     (_, old_hash, new_hash) => {
       // By now the old password is known to be right, so a refusal tells a guesser nothing.
-      if change.new_password.refusal(change.old_password, clerk.name) is some(why) {
-        fail refused(why)
-      }
+      name = access.present_name(clerk)
+      if change.new_password.refusal(change.old_password, name) is some(why) { fail refused(why) }
 
       db.transaction(tx => {
         count = tx.execute_and_count("""
@@ -88,7 +96,7 @@ fn change_password(clerk: AnyClerk, request: http.Request, change: PasswordChang
 
   // The new hash turns away their next requests. But a write that has already been let in only
   // checks that its session still exists.
-  session.end_all(clerk.name)
+  session.end_all(clerk.id)
 }
 
 fn refused(why: password.Refusal) -> error.Error {

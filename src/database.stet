@@ -172,5 +172,31 @@ pub Migrations is db.Schema {
           select from earlier where earlier.uploaded_by = new.signed_off_by)
         """,
     ),
+
+    // A clerk's id is the name that they were added under, so stored sessions and idempotency keys
+    // still find them. `clerk_name` has every name that anyone has had, and a batch refers to the
+    // one that its clerk had at the time. An earlier build takes a name for an id, so it mustn't
+    // start.
+    db.step(
+      "add_clerk_names",
+      """
+        alter table clerk rename name to id;
+        alter table clerk add name text unique;
+        update clerk set name = id;
+        create table clerk_name (name text primary key, clerk_id text not null, unique (clerk_id, name));
+        insert into clerk_name select name, id from clerk;
+        alter table clerk_name add foreign key (clerk_id) references clerk initially deferred;
+        alter table clerk
+          alter name set not null,
+          add constraint name_is_own foreign key (id, name) references clerk_name (clerk_id, name);
+        alter table batch
+          drop constraint batch_uploaded_by_fkey,
+          drop constraint batch_signed_off_by_fkey,
+          add constraint batch_uploaded_by_fkey foreign key (uploaded_by) references clerk_name,
+          add constraint batch_signed_off_by_fkey foreign key (signed_off_by) references clerk_name
+        """,
+    ).block_rollback(),
+    db_rules.on_update("name_is_final", "clerk_name", "false"),
+    db_rules.on_delete("name_is_kept", "clerk_name", "false"),
   ]
 }

@@ -194,3 +194,26 @@ test "the database lets only a rejected batch be replaced, and only once" {
     expect breaks("replaces_is_final", ["update batch set replaces = null, replaced_by = null"])
   })
 }
+
+// ## Names
+
+fn rename(id: Str, name: Str) -> List<sql.Statement> {
+  [
+    "insert into clerk_name values ({name}, {id}) on conflict do nothing",
+    "update clerk set name = {name} where id = {id}",
+  ]
+}
+
+test "the database never lets a name pass to another clerk" {
+  with_server(() => {
+    _ = (desk.add_clerk("ann"), desk.add_clerk("bo"))
+    expect refusal(rename("ann", "ann.lee")) is none
+    expect breaks("clerk_name_key", rename("bo", "ann.lee"))
+    expect breaks("name_is_own", rename("bo", "ann"))
+    expect breaks("name_is_own", ["update clerk set name = 'rob' where id = 'bo'"])
+    expect breaks("clerk_name_pkey", ["insert into clerk_name values ('ann', 'bo')"])
+    expect breaks("name_is_final", ["update clerk_name set clerk_id = 'bo' where name = 'ann'"])
+    expect breaks("name_is_kept", ["delete from clerk_name where name = 'ann'"])
+    expect desk.add_clerk("ann").status() == 409 and desk.add_clerk("ann.lee").status() == 409
+  })
+}

@@ -22,14 +22,18 @@ pub fn add_routes(edit router: http.Router<Text>) {
 data Current is Json { name: Text, must_change_password: Bool }
 
 fn show_current(clerk: AnyClerk) -> Current {
-  Current { name: clerk.name, must_change_password: clerk.must_change_password }
+  Current { name: access.present_name(clerk), must_change_password: clerk.must_change_password }
 }
 
 // `authenticate` slows down a guesser, so the route needs no limit of its own.
 fn sign_in(_: Anyone<NoLimit>, request: Request) -> Response {
   name = account.text_in(request, "name").lower_ascii()
-  verified =
-    account.authenticate(request, name, account.password_in(request), access.find_credentials)
+  verified = account.authenticate(
+    request,
+    name,
+    account.password_in(request),
+    access.find_credentials_by_name,
+  )
   session.begin(request, verified, session_rules, http.empty(204))
 }
 
@@ -41,7 +45,10 @@ fn sign_out(_: AnyClerk, request: Request) -> Response {
 // real clerk out.
 fn end_others(clerk: AnyClerk, request: Request) {
   password = account.password_in(request)
-  verified = account.authenticate(request, clerk.name, password, access.find_credentials)
+
+  // Wrong guesses are counted by name, along with those at signing in.
+  name = access.present_name(clerk)
+  verified = account.authenticate(request, name, password, _ => access.find_credentials(clerk.id))
       // A 401 would tell the client that its session had ended.
       catch error.Error { status: 401, .. } {
     fail error.forbidden("That password is wrong.")
