@@ -3,6 +3,7 @@ import json { Json }
 import sql { Row }
 import server/row_ids { Id }
 import ./access { Batches }
+import ./names { Names }
 
 // A batch is accepted if all of its lines are, and ready once a second clerk has signed it off. A
 // rejected one is replaced once it has been corrected.
@@ -27,13 +28,13 @@ pub data Batch is Json, Row {
 pub type Refusal = has_rejected_lines | already_ready | own_batch
 
 // `earlier` has the batches that led to this one.
-pub fn Batch.sign_off_refusal(self, earlier: [Batch], clerk_name: Str) -> Refusal? {
+pub fn Batch.sign_off_refusal(self, earlier: [Batch], signer: Names) -> Refusal? {
   claim (result is none)
     == (@status is :accepted
-      and clerk_name != @uploaded_by
-      and every batch in earlier { clerk_name != batch.uploaded_by })
+      and not signer.has(@uploaded_by)
+      and every batch in earlier { not signer.has(batch.uploaded_by) })
 
-  is_own = clerk_name == @uploaded_by or earlier.any(batch => clerk_name == batch.uploaded_by)
+  is_own = signer.has(@uploaded_by) or earlier.any(batch => signer.has(batch.uploaded_by))
   match @status {
     :rejected | :replaced => :has_rejected_lines
     :ready => :already_ready

@@ -16,6 +16,7 @@ import ./batch_file { Line }
 import ./changes { Change }
 import ./correction
 import ./history
+import ./names { Names }
 import ./rejects
 import ./transfer { Problem, Verdict }
 
@@ -103,9 +104,10 @@ fn add_batch(
   replaces: Id<Batches>?,
 ) -> Batch {
   rejected_count = lines.count(line => line.verdict is not :accepted)
+  uploader = names.of(edit tx, clerk).present
   row.required(tx.execute_one<Batch>("""
     insert into {access.batches(clerk)} (file_name, uploaded_by, line_count, rejected_count, replaces)
-    values ({file.header.client_file_name}, {clerk.name}, {lines.size}, {rejected_count}, {replaces})
+    values ({file.header.client_file_name}, {uploader}, {lines.size}, {rejected_count}, {replaces})
     returning *
     """))
 }
@@ -252,18 +254,18 @@ data Confirmation is http.Query { digits_confirmed: Text? = none }
 // The query is only read if there are digits to confirm, so that it changes nothing elsewhere.
 fn sign_off(clerk: Clerk, edit tx: Tx, id: Id<Batches>, query: http.Later<Confirmation>) -> Batch {
   // What `mark_ready` requires is true of the caller, and of the batch as it's stored.
-  claim before mark_ready(_, signer, marked) {
-    signer.name == clerk.name
+  claim before mark_ready(_, _, signer, marked) {
+    any names.of(_, whose) returned known { whose.id == clerk.id and known == signer }
       and any Tx.find_for_update<Batch>(_, _, _) returned stored { stored == some(marked) }
   }
 
-  claim before mark_ready(_, signer, marked) {
+  claim before mark_ready(_, _, signer, marked) {
     any history.earlier_batches(_, _, of) returned earlier {
-      of == marked and every batch in earlier { batch.uploaded_by != signer.name }
+      of == marked and every batch in earlier { not signer.has(batch.uploaded_by) }
     }
   }
 
-  claim before mark_ready(_, _, marked) {
+  claim before mark_ready(_, _, _, marked) {
     any history.read_changes(_, _, of, _) returned changed {
       of == marked
         and (changed.all(change => not change.digit_written_in) or confirms_digits returned true)
@@ -272,7 +274,10 @@ fn sign_off(clerk: Clerk, edit tx: Tx, id: Id<Batches>, query: http.Later<Confir
 
   found = error.found(tx.find_for_update<Batch>(access.batches(clerk), id))
   earlier = history.earlier_batches(edit tx, clerk, found)
-  if found.sign_off_refusal(earlier, clerk.name) is some(why) { fail refused(why) }
+
+  // These are read after the batches, so they include any name that the caller uploaded one under.
+  signer = names.of(edit tx, clerk)
+  if found.sign_off_refusal(earlier, signer) is some(why) { fail refused(why) }
 
   changed = history.read_changes(edit tx, clerk, found, earlier)
   if changed.any(change => change.digit_written_in) and not confirms_digits(query) {
@@ -282,7 +287,7 @@ fn sign_off(clerk: Clerk, edit tx: Tx, id: Id<Batches>, query: http.Later<Confir
     )
   }
 
-  mark_ready(edit tx, clerk, found)
+  mark_ready(edit tx, clerk, signer, found)
 }
 
 fn confirms_digits(query: http.Later<Confirmation>) -> Bool {
@@ -290,11 +295,11 @@ fn confirms_digits(query: http.Later<Confirmation>) -> Bool {
   sent.digits_confirmed == "true"
 }
 
-fn mark_ready(edit tx: Tx, signer: Clerk, marked: Batch) -> Batch {
-  proved require signer.name != marked.uploaded_by and marked.status is :accepted
+fn mark_ready(edit tx: Tx, clerk: Clerk, signer: Names, marked: Batch) -> Batch {
+  proved require not signer.has(marked.uploaded_by) and marked.status is :accepted
 
   row.required(tx.execute_one<Batch>("""
-    update {access.batches(signer)} set signed_off_by = {signer.name}, signed_off_at = now()
+    update {access.batches(clerk)} set signed_off_by = {signer.present}, signed_off_at = now()
     where id = {marked.id} returning *
     """))
 }

@@ -198,5 +198,22 @@ pub Migrations is db.Schema {
     ).block_rollback(),
     db_rules.on_update("name_is_final", "clerk_name", "false"),
     db_rules.on_delete("name_is_kept", "clerk_name", "false"),
+
+    // The earlier rules on signers only compare names, and this one compares whose they are.
+    db_rules.on_update(
+      "signer_is_another_clerk",
+      "batch",
+      """
+        not exists (
+          with recursive led_here as (
+            select new.replaces, new.uploaded_by
+            union all
+            select batch.replaces, batch.uploaded_by from batch join led_here on batch.id = led_here.replaces)
+          select from led_here
+            join clerk_name uploader on uploader.name = led_here.uploaded_by
+            join clerk_name signer on signer.clerk_id = uploader.clerk_id
+          where signer.name = new.signed_off_by)
+        """,
+    ),
   ]
 }

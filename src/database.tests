@@ -217,3 +217,22 @@ test "the database never lets a name pass to another clerk" {
     expect desk.add_clerk("ann").status() == 409 and desk.add_clerk("ann.lee").status() == 409
   })
 }
+
+fn sign_off_as(name: Str) -> sql.Statement {
+  "update batch set signed_off_by = {name}, signed_off_at = now() where status = 'accepted'"
+}
+
+test "neither the route nor the database takes a sign-off by an uploader under another name" {
+  with_server(() => {
+    (ann, bo, cy) = (new_clerk("ann"), new_clerk("bo"), new_clerk("cy"))
+    path = desk.corrected(bo, new_batch(ann, "oops"), "1,{good_line}")
+    expect refusal(rename("ann", "ann.lee") + rename("bo", "rob") + rename("cy", "cyril")) is none
+
+    for (client, name) in [(ann, "ann.lee"), (bo, "rob")] {
+      expect desk.is_refused(client.post("{path}/sign-off", ""), 403, "own_batch")
+      expect breaks("signer_is_another_clerk", [sign_off_as(name)])
+    }
+
+    expect cy.post("{path}/sign-off", "").text_at("signed_off_by") == "cyril"
+  })
+}
