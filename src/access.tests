@@ -24,10 +24,11 @@ fn set_up_pair(name: Str) -> Customer {
     == 204
 
   newcomer = desk.newcomer("{name}-new")
+  expect desk.rename("{name}-second", "{name}-renamed").status() == 200
   Customer {
     people: [uploader, signer, newcomer],
     staff: [administrator()],
-    staff_only: ["/clerks"],
+    staff_only: ["/clerks/*"],
     refused: [
       (administrator(), "/batches/*"),
       (newcomer, "/* except /session/* /password /healthz"),

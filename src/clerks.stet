@@ -14,6 +14,8 @@ pub fn add_routes(edit router: http.Router<Text>) {
     group.write("POST /clerks", create_clerk)
     group.write("PUT /password", change_password)
   })
+
+  router.write("POST /clerks/rename", rename_clerk)
 }
 
 // A name has only one spelling, so that "Ann" can't pass for a second clerk beside "ann".
@@ -24,13 +26,13 @@ type Name = Text
     "must be 1 to 64 lower-case letters, digits, dots, underscores or hyphens"
 
 data NewClerk is Json { name: Name, password: account.Password }
-data Added is Json { name: Text }
+data Named is Json { name: Text }
 
 fn create_clerk(
   administrator: Staff<Text>,
   request: http.Request,
   new: NewClerk,
-) -> Created<Added> {
+) -> Created<Named> {
   clerks = access.all_clerks(administrator)
   rules = account.PasswordRules {}
   added = account.sign_up_with_rules(request, new.name, new.password, rules, (name, hash) => {
@@ -40,7 +42,28 @@ fn create_clerk(
     })
   })
 
-  Created(Added { name: added.user })
+  Created(Named { name: added.user })
+}
+
+data Rename is Json { name: Name, new_name: Name }
+
+// Sessions and keys go by the clerk's id, and batches keep the names that they have.
+fn rename_clerk(administrator: Staff<Text>, rename: Rename) -> Named {
+  (clerks, names) = (access.all_clerks(administrator), access.all_names(administrator))
+  Rename { name, new_name } = rename
+
+  db.transaction(tx => {
+    // A second rename waits for this lock, and then finds that nobody has the name.
+    id = error.found(tx.one<Text>("select id from {clerks} where name = {name} for update"))
+    if not take_name(edit tx, administrator, new_name, clerk_id: id) {
+      holder = tx.one<Text>("select clerk_id from {names} where name = {new_name}")
+      if holder != id { fail name_taken() }
+    }
+
+    tx.must_change("update {clerks} set name = {new_name} where id = {id}")
+  })
+
+  Named { name: new_name }
 }
 
 // Makes the name that clerk's for good, unless anyone has ever had it. If another request is taking

@@ -35,6 +35,10 @@ pub fn add_clerk(name: Str) -> Reply {
   administrator().post("/clerks", credentials(name, first_password_of(name)))
 }
 
+pub fn rename(name: Str, new_name: Str, by: TestClient = administrator()) -> Reply {
+  by.post("/clerks/rename", json.object().put("name", name).put("new_name", new_name).finish())
+}
+
 pub fn try_sign_in(name: Str, password: Str) -> Reply {
   anonymous().post("/session", credentials(name, password))
 }

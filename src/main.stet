@@ -24,6 +24,7 @@ claim never uses Db.write except [
   batches.correct,
   batches.mark_ready,
   clerks.create_clerk,
+  clerks.rename_clerk,
   clerks.change_password,
   sessions.end_others,
 ]
