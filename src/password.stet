@@ -1,7 +1,9 @@
 // What a clerk's new password may be, beyond the rules that server/account applies to a change.
+import error
 import format
 import unicode
 import server/account
+import server/http
 
 // A password as it was sent. Unlike an `account.Password` it can be compared, but only in this
 // module, and it still can't be logged or put in a reply.
@@ -27,6 +29,13 @@ pub fn Typed.refusal(self, current: Typed, name: Str) -> Refusal? {
   } else {
     none
   }
+}
+
+// Says whether the password that a sign-in came with is this name.
+pub fn is_name_in(request: http.Request, name: Str) -> Bool {
+  // A password that can't be read as text has a NUL, which no name has.
+  text = account.text_in(request, "password") catch error.Error { status: 400, .. } { return false }
+  Typed { text }.is_name(name)
 }
 
 // The library hashes this form, so a password matches however its accents are encoded.

@@ -137,6 +137,59 @@ test "a key that a clerk used stays used after a rename, which itself ignores ke
   })
 }
 
+// ## Names as passwords
+
+const maiden_name: Str = "rosalind.achebe"
+const married_name: Str = "rosalind.okafor"
+
+test "a new password can't be the present name, even one that came while it was arriving" {
+  with_server(() => {
+    (clerk, current) = (new_clerk(maiden_name), password_of(maiden_name))
+    (overlapping, _) = tasks.all(
+      () => request_change(clerk.with_slow_body(1.5s), current, married_name),
+      () => {
+        wait(100ms)
+        expect rename(maiden_name, married_name).status() == 200
+      },
+    )
+
+    expect is_refused(overlapping, 400, "bad_password")
+    expect is_refused(request_change(clerk, current, "Rosalind.Okafor"), 400, "bad_password")
+    expect request_change(clerk, current, maiden_name).status() == 204
+    expect try_sign_in(married_name, maiden_name).status() == 204
+  })
+}
+
+test "a clerk's name doesn't sign her in, even if she's renamed to the password that she chose" {
+  chosen: Str = each(married_name, " Rosalind.Okafor")
+  with_server(() => {
+    expect request_change(new_clerk(maiden_name), password_of(maiden_name), chosen).status() == 204
+    clerk = signed_in_with(maiden_name, chosen)
+
+    // Neither the administrator nor a guesser learns that it's her password.
+    expect rename(maiden_name, married_name).status() == 200
+    refused = try_sign_in(married_name, chosen)
+    expect refused.status() == 401 and refused.body == try_sign_in(married_name, "a guess").body
+    form = "name={married_name}&password={chosen.percent_encode()}"
+    expect anonymous().post("/session", form, :form).status() == 401
+
+    // There are two ways out.
+    expect rename(married_name, maiden_name).status() == 200
+    expect try_sign_in(maiden_name, chosen).status() == 204
+    expect rename(maiden_name, married_name).status() == 200
+    expect request_change(clerk, chosen, "a new password").status() == 204
+    expect try_sign_in(married_name, "a new password").status() == 204
+  })
+}
+
+test "a first password still signs a clerk in if it becomes her name" {
+  with_server(() => {
+    expect administrator().post("/clerks", credentials(maiden_name, married_name)).status() == 201
+    expect rename(maiden_name, married_name).status() == 200
+    expect try_sign_in(married_name, married_name).status() == 204
+  })
+}
+
 // ## At the same time
 
 test "of two renames and a new clerk who ask for one name at once, just one gets it" {

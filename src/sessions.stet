@@ -8,6 +8,7 @@ import server/session
 import server/session_sql
 import server/verbs { Verbs }
 import ./access { AnyClerk, session_rules }
+import ./password
 
 pub fn add_routes(edit router: http.Router<Text>) {
   router.read("GET /session", show_current)
@@ -28,12 +29,11 @@ fn show_current(clerk: AnyClerk) -> Current {
 // `authenticate` slows down a guesser, so the route needs no limit of its own.
 fn sign_in(_: Anyone<NoLimit>, request: Request) -> Response {
   name = account.text_in(request, "name").lower_ascii()
-  verified = account.authenticate(
-    request,
-    name,
-    account.password_in(request),
-    access.find_credentials_by_name,
-  )
+  is_name = password.is_name_in(request, name)
+  verified = account.authenticate(request, name, account.password_in(request), wanted => {
+    access.find_credentials_by_name(wanted, password_is_name: is_name)
+  })
+
   session.begin(request, verified, session_rules, http.empty(204))
 }
 
@@ -44,11 +44,11 @@ fn sign_out(_: AnyClerk, request: Request) -> Response {
 // This asks for the password, so that whoever finds an abandoned session can't use it to sign the
 // real clerk out.
 fn end_others(clerk: AnyClerk, request: Request) {
-  password = account.password_in(request)
+  given = account.password_in(request)
 
   // Wrong guesses are counted by name, along with those at signing in.
   name = access.present_name(clerk)
-  verified = account.authenticate(request, name, password, _ => access.find_credentials(clerk.id))
+  verified = account.authenticate(request, name, given, _ => access.find_credentials(clerk.id))
       // A 401 would tell the client that its session had ended.
       catch error.Error { status: 401, .. } {
     fail error.forbidden("That password is wrong.")
