@@ -1,13 +1,16 @@
 // Renames clerks through the server.
 import keys
+import sql
 import tasks
-import server/scenarios { Reply, TestClient, anonymous, wait }
+import server/scenarios { Reply, TestClient, anonymous, kill, start, wait }
 import server/test_db
 import ./desk {
   add_clerk, administrator, corrected, credentials, first_password_of, good_line, is_refused,
   is_signed_in, new_batch, new_clerk, password_of, rename, request_change, signed_in_with,
   try_sign_in, with_server,
 }
+import ./database
+import ./main
 
 with scenarios
 with Keys, keys.KeyChecks = desk.server_keys()
@@ -267,5 +270,46 @@ test "a rename is made whole or not at all, whatever fails" {
     is_renamed = found == [["ann.lee", "ann"], ["ann.lee", "ann.lee"]]
     expect is_renamed or found == [["ann", "ann"]]
     if reply.end is :status(status) and status < 500 { expect is_renamed == (status == 200) }
+  })
+}
+
+// ## An upgraded database
+
+// The build before renames wrote these rows, and gave out this cookie. The session's times are
+// moved up to the scene's, which begins an hour after `now()`. No password matches a real hash in
+// a scene, so she can't sign in again here.
+const old_cookie: Str = "s=4236a11afd1ba5dc7c89ea5adcfe49e9"
+
+const old_rows: [Sql] = [
+  """
+    insert into clerk values ('ann',
+      '$argon2id$v=19$m=7168,t=5,p=1$YFZZq4xOUxdn93FlZRwTRQ$REkogjZ+cw7ZqZcjGaFjYhOL7fNPNBQ64K6cnJSjyVg',
+      false)
+    """,
+  """
+    insert into st_session (sum, who, stamp, seen, idle, ends) values (
+      decode('22fc78874089dfc33d5623dcc06b8270340544d137a866f2f39ed5e735b4e1d5', 'hex'), 'ann',
+      decode('2ee51f29f0148de78c3032647dfae6977d30fd4c226ef60144302483b5bb8854', 'hex'),
+      now() + interval '1 hour', 900000, now() + interval '12 hours')
+    """,
+  """
+    do $$ begin
+      insert into batch (file_name, uploaded_by, line_count, rejected_count) values ('a.csv', 'ann', 1, 0);
+      insert into batch_line values (1, 1, '123456782,000000012,125.00', 'accepted', '[]');
+    end $$
+    """,
+]
+
+test "a clerk who was signed in before the upgrade is renamed, and that outlasts a restart" {
+  test_db.run(main.main, database.Migrations.steps[..19], inserts: old_rows, () => {
+    ann = scenarios.as_user("ann").with_header("cookie", old_cookie)
+    expect name_of(ann) == "ann" and rename("ann", "ann.lee").status() == 200
+
+    kill()
+    start([])
+    expect name_of(ann) == "ann.lee"
+    expect ann.get("/batches/1").text_at("batch.uploaded_by") == "ann"
+    expect is_taken(add_clerk("ann"))
+    expect is_refused(ann.post("/batches/1/sign-off", ""), 403, "own_batch")
   })
 }
