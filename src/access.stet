@@ -63,7 +63,7 @@ pub AnyClerk is verbs.Caller<Text> {
 }
 
 // A signed-in clerk whose password is their own. Nobody else can reach a batch.
-pub check Clerk { pub readonly id: Text, owner: auth.Owner }
+pub check Clerk { pub readonly id: Text, by: SignedIn<Text> }
 
 pub Clerk is verbs.Caller<Text> {
   checks = ["clerk", "own_password"]
@@ -81,7 +81,7 @@ pub Clerk is verbs.Caller<Text> {
     claim if succeeds { result.id == old by.id }
 
     if by.role != Int(Role.clerk) { fail not_a_clerk() }
-    Clerk { id: by.id, owner: by.owner() }
+    Clerk { id: by.id, by }
   }
 }
 
@@ -115,9 +115,9 @@ pub fn all_names(administrator: Staff<Text>) -> sql.Writable<ClerkNames, sql.Eve
 
 pub fn own_account(clerk: AnyClerk) -> sql.Writable<Clerks> { Clerks.writable(clerk.owner) }
 
-pub fn account(clerk: Clerk) -> sql.Rows<Clerks> { Clerks.readable(clerk.owner) }
+pub fn account(clerk: Clerk) -> sql.Rows<Clerks> { Clerks.readable(clerk.by.owner()) }
 
-pub fn names(clerk: Clerk) -> sql.Rows<ClerkNames> { ClerkNames.readable(clerk.owner) }
+pub fn names(clerk: Clerk) -> sql.Rows<ClerkNames> { ClerkNames.readable(clerk.by.owner()) }
 
 pub fn present_name(clerk: AnyClerk) -> Text {
   row.required(db.one<Text>("select name from {Clerks.readable(clerk.owner)}"))
