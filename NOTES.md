@@ -42,6 +42,7 @@
 - Only the exact value `true` confirms digits. Any other is the same as leaving `digits_confirmed` out.
 - A clerk's name is 1 to 64 lower-case letters, digits, dots, underscores or hyphens. Signing in ignores its case.
 - A batch shows the name that its clerk had when it was stored or signed off, even if the request began to arrive before a rename.
+- The audit log knows a clerk by the name that they were added under.
 - A rename ignores an `idempotency-key`, as adding a clerk does, so repeating one that worked gets 404. A key that a clerk has used stays used after they're renamed.
 - A password has at least 8 characters, and isn't a common one. Nor is it the clerk's present name, in any mix of capitals or with spaces around it. It may be an earlier name.
 - A new password can't be the current one, however its accents are encoded, but may be an older one.
