@@ -1,0 +1,40 @@
+# Reviews
+
+## 2027-01-07, at 531273d
+I found no bug that a caller can reach over HTTP. There's one in what the database promises.
+
+### Bug: the database takes a batch that arrives already signed off by a clerk who had a part in it
+Add `ann` and `bo`, rename `ann` to `ann.lee`, and then run this on the service's database:
+
+    begin;
+    insert into batch (id, file_name, uploaded_by, line_count, rejected_count, signed_off_by, signed_off_at)
+      values (900001, 'x', 'ann', 1, 0, 'ann.lee', now());
+    insert into batch_line values (900001, 1, '123456782,000000012,125.00', 'accepted', '[]');
+    commit;
+
+- **The right answer** is a refusal. README.md says that, whichever program writes to the database, a batch isn't signed off by its uploader or by the uploader of a batch that led to it, under any of their names.
+- **What happened:** it commits, and `GET /batches/900001` shows a `ready` batch that one clerk both uploaded and signed off.
+- It also commits for a replacement of `ann.lee`'s rejected batch that's inserted as uploaded by `bo` and signed off by `ann.lee`.
+
+The insert is refused if both names are `ann`, and so is an update that signs off a stored batch as `ann.lee`. It takes another program that writes to the database, such as an import.
+
+### For the owner to decide
+README.md or NOTES.md allows each of these. I tried each, and it could hurt someone.
+1. **The same payments can be ready twice.** One file that's uploaded twice can be signed off twice. So can a corrected batch and the branch's resent file, and the resent one needs no confirmation even if it has the expected digit written in.
+2. **A password that others know can still be a clerk's.** A clerk can change back to the first password that the administrator chose, or to an earlier name, which every colleague sees on their old batches. The administrator can also replace a first password before the clerk does, and then sign off in that name.
+3. **Nobody can shut a clerk out.** One who has left keeps their access, and a forgotten password can't be reset. A rename ends no session.
+4. **A clerk who's renamed to their password is only protected at sign-in.** Whoever finds their open session can give the name as the password, and end their other sessions. After a further rename, that earlier name signs them in, and they can change the password with it. A first password that becomes the name signs in at once.
+5. **A different file under a used idempotency key gets 409 `already_done`, and isn't stored.** A client that takes that for success loses the batch.
+6. **A correction can change more than the fault, with no confirmation.** `213456782,000000012,9.50` became `123456782,000000024,95000.00` and was signed off. It shows only if the signer asks for the changes.
+7. **A new last digit isn't marked if the line didn't have three fields.** `213456782,000000012,1,250.00` became `213456783,000000012,1250.00`, and needed no confirmation. The service had given no expected digit for that line.
+8. **The sheet has no mark on `£000000019` or `000000019;000000012;5.00`,** so a spreadsheet may drop their zeros. I saw the CSV, but didn't open it in one.
+9. **`000000000,000000000,1.00` is accepted,** though all zeros is often a field that was never filled in.
+
+### What I tried
+- **Input:** odd line endings, byte-order marks, encodings, file names, ids, paging, line numbers, names and passwords, and forms that were cut short or had two files.
+- **A model of my own:** 300 random files and their corrections, 2,154 batches in all. Problems, changes and the need to confirm all agreed.
+- **Strangers and repeats:** the routes with no session and with the wrong role, cross-site requests, reused keys, idle sessions, and sessions that ended while a request was arriving.
+- **Two servers on one database:** 40 races for a name, and 120 each to correct and to sign off, during 6,500 renames. Each had one winner, and nobody signed off a batch that they had a part in.
+- **Failures:** killing the server, and cutting its database connections, during a correction of 100,000 lines. The retry stored it once and whole.
+- **Size:** 4 MiB lines of quotes, signs and separators, and 40 of the largest uploads at once, which all succeeded in 21 s.
+- **An upgrade** straight from the first finished build (c9a4068), and then a rename, a correction and sign-offs on its batches.
