@@ -38,3 +38,28 @@ README.md or NOTES.md allows each of these. I tried each, and it could hurt some
 - **Failures:** killing the server, and cutting its database connections, during a correction of 100,000 lines. The retry stored it once and whole.
 - **Size:** 4 MiB lines of quotes, signs and separators, and 40 of the largest uploads at once, which all succeeded in 21 s.
 - **An upgrade** straight from the first finished build (c9a4068), and then a rename, a correction and sign-offs on its batches.
+
+## 2027-01-07, at a3676c7
+A second look at the same code, where the review above didn't go. I found no new bug. The one above is still open.
+
+### For the owner to decide
+These go on from the nine above. None clearly breaks a rule as it's written, but I tried each, and it could hurt someone.
+
+10. **A correction that uses an earlier sheet's numbers can overwrite another payment.** A file had a header, `213456782,000000012,9.50` and `000000024,000000050,40.00`, all rejected. After `1,drop`, I sent `2,123456782,000000012,9.50` to the new batch, as a branch would from the first sheet. It got 201, the 40.00 payment was gone, and the 9.50 one was there twice, once mended and once still rejected. README.md says to use the new numbers, but nothing notices if a branch doesn't.
+11. **An expected digit needs no confirmation if it's written in on another line.** A header and `213456782,000000012,9.50` were corrected with `1,213456783,000000012,9.50` and `2,drop`. Neither change had `digit_written_in`, and a plain sign-off made the batch ready with the unintended account.
+12. **Whoever finds an open session can keep its clerk from ending it, if they share an address,** as an office's terminals may. While it sent a stream of wrong passwords to `POST /session/end-others`, the clerk's right password got 429 there 18 times out of 18, over three minutes, and the found session still read batches. Signing in got 429 too. It did work to change the password in a session that the clerk already had, or to sign in and end the others from another address. README.md gives neither way out.
+13. **Restoring a backup brings back sessions that were ended since.** After `pg_dump`, a sign-out and `pg_restore`, the signed-out cookie listed batches again. That takes a restore before the session would have gone idle. The server warns of it in its log, and `update st_origin set is_copy = true` before starting it prevents it. README.md says nothing of backups.
+14. **A second file in a form is ignored if it has no file name.** `curl -F file=@good.csv -F 'file=@bad.csv;filename='` got 201 and an `accepted` batch of the first file alone, and so did `-F 'file=<bad.csv'`. NOTES.md says that a form with several files is refused, and the service doesn't count such a part as one.
+15. **An amount has no upper limit.** One with 40 digits before the point is accepted, which whatever pays a ready batch may be unable to hold.
+
+### What I tried
+- **Shared terminals:** signing in over another clerk's cookie, two cookies at once, signing out with other credentials attached, and the headers on caching. Also the cookie and `HOSTS` behind a proxy.
+- **Requests held open:** nine were kept arriving for 17 real minutes, until their sessions had gone idle, and all were refused. A request that arrives within about three seconds isn't checked again in full, so a read can be answered that long after a sign-out, and an upload stored that long after its session expires. I don't count that as a bug. Honest uploads that took 100 s were stored.
+- **Everything at once:** about 21,000 uploads, corrections, sign-offs and reads on two servers, during 646 sign-outs, endings of other sessions and changes of password. There was no 5xx or deadlock, and no ended session worked on either server. Paging through the 7,682 batches by each status, with cursors passed between servers and clerks, matched the database.
+- **Keys and forms:** one key across sign-offs and uploads, transfer encodings, nested forms, parts after the last boundary, and the sheet sent back as a batch and as a correction.
+- **Passwords and names:** look-alike spaces and letters, a NUL, and names such as `..` and `null`. No password, token or account number that I looked for was in the log.
+- **Size:** ten corrections of all 100,000 lines, and then 40 reads at once of a batch, its sheet and the changes, which took 13 s at worst. With 300,000 more batches stored, an upload or correction of 100,000 lines took under 3 s.
+- **Operating it:** README.md's examples, four first starts at once, odd connection settings, a server frozen during a correction while another made one, and a restore. With the build from before renames left running after the upgrade, a renamed clerk still couldn't sign off her own batches through it.
+- **Other writers to the database:** upserts, `merge`, `copy`, temporary tables, changing a clerk's id, and signing off a replacement before the batch that it replaces is inserted. All were refused.
+
+I didn't try a database whose encoding isn't UTF-8, or any Postgres but 15.
