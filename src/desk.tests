@@ -102,3 +102,15 @@ pub fn corrected(client: TestClient, path: Str, file: [u8]) -> Text {
 pub fn is_refused(reply: Reply, status: Int, code: Str) -> Bool {
   reply.status() == status and reply.text_at("code") == code
 }
+
+// Returns the only number in the message of a 409 with this code.
+fn number_in(reply: Reply, code: Str) -> Int {
+  expect is_refused(reply, 409, code)
+  message = reply.text_at("error")
+  numbers = message.bytes.split_where(byte => not byte.is_digit()).filter_map(run => run.to_int())
+  expect numbers.size == 1
+  numbers[0]
+}
+
+// Returns the path of the ready batch that a sign-off was refused for repeating.
+pub fn batch_repeated(reply: Reply) -> Text { "/batches/{number_in(reply, "confirm_repeat")}" }

@@ -1,0 +1,80 @@
+// Signs off batches that have the same lines as one that's ready.
+import keys
+import sql
+import tasks
+import server/scenarios { Reply, TestClient }
+import server/test_db
+import ./desk { corrected, is_refused, new_batch, new_clerk, with_server }
+import ./database
+import ./main
+
+with scenarios
+with Keys, keys.KeyChecks = desk.server_keys()
+
+const line: Str = "123456782,000000012,125.00"
+
+fn sign_off(client: TestClient, path: Str, query: Str = "") -> Reply {
+  client.post("{path}/sign-off?{query}", "")
+}
+
+test "a batch that repeats a ready one is signed off only if that's confirmed" {
+  with_server(() => {
+    (ann, bo) = (new_clerk("ann"), new_clerk("bo"))
+    a = new_batch(ann, line)
+    again = desk.post_form(ann, [:file("file", "another.csv", "text/csv", "{line}\r\n".bytes)])
+    b = "/batches/{again.int_at("batch.id")}"
+    expect again.status() == 201 and sign_off(bo, a).status() == 200
+
+    for query in ["", "repeat_confirmed=yes", "digits_confirmed=true"] {
+      expect desk.batch_repeated(sign_off(bo, b, query)) == a
+      expect bo.get(b).text_at("batch.status") == "accepted"
+    }
+
+    for query in ["", "repeat_confirmed=true"] {
+      expect is_refused(sign_off(ann, b, query), 403, "own_batch")
+    }
+
+    expect sign_off(bo, b, "repeat_confirmed=true").status() == 200
+    expect is_refused(sign_off(bo, b), 409, "already_ready")
+    expect sign_off(bo, new_batch(ann, "123456782,000000012,125.01")).status() == 200
+  })
+}
+
+test "of a corrected batch and its resent file that are signed off at once, one is a repeat" {
+  with_server(() => {
+    (ann, signers) = (new_clerk("ann"), [new_clerk("bo"), new_clerk("cy")])
+    paths = [
+      corrected(ann, new_batch(ann, "213456782,000000012,8.00"), "1,123456782,000000012,8.00"),
+      new_batch(ann, "123456782,000000012,8.00"),
+    ]
+
+    replies = tasks.map_index(2, i => sign_off(signers[i], paths[i]))
+    winner = if replies[0].status() == 200 { 0 } else { 1 }
+    expect replies[winner].status() == 200
+    expect desk.batch_repeated(replies[1 - winner]) == paths[winner]
+  })
+}
+
+test "batches from before the upgrade stay ready, and count as repeated" {
+  old_rows: [Sql] = [
+    """
+      do $$ begin
+        insert into clerk_name values ('ann', 'ann'), ('cy', 'cy');
+        insert into clerk values ('ann', 'a hash', false, 'ann'), ('cy', 'a hash', false, 'cy');
+        insert into batch (file_name, uploaded_by, line_count, rejected_count)
+        select 'a.csv', 'ann', 1, 0 from generate_series(1, 3);
+        insert into batch_line select id, 1, '123456782,000000012,125.00', 'accepted', '[]' from batch;
+        update batch set signed_off_by = 'cy', signed_off_at = now() where id < 3;
+      end $$
+      """,
+  ]
+
+  test_db.run(main.main, database.Migrations.steps[..23], inserts: old_rows, () => {
+    (bo, di) = (new_clerk("bo"), new_clerk("di"))
+    expect test_db.rows("select status from batch order by id")
+      == [["ready"], ["ready"], ["accepted"]]
+    for path in ["/batches/3", new_batch(di, line)] {
+      expect desk.batch_repeated(sign_off(bo, path)) is "/batches/1" | "/batches/2"
+    }
+  })
+}
