@@ -18,6 +18,7 @@
 12. A batch is replaced once at most, even if clerks act at once, so one upload never leads to two ready batches.
 13. One name never stands for two different clerks, even if it's asked for twice at once.
 14. A refused rename changes nothing.
+15. A batch that repeats a ready one never becomes ready unless I confirm that when I sign it off, even if both are signed off at once.
 
 ## Other rules
 - Every clerk who has changed their first password sees every batch.
@@ -39,7 +40,8 @@
 - Toward a corrected batch's 4 MiB, every line counts one byte for its ending, even the last.
 - A line that has only moved up, or is back to its first text, isn't among the changes.
 - For `digit_written_in`, only a text with three fields has accounts, and a digit was expected only where the line's problems gave one. That can be on a malformed line.
-- Only the exact value `true` confirms digits. Any other is the same as leaving `digits_confirmed` out.
+- Only the exact value `true` confirms anything. Any other, or a parameter that's given twice, is the same as leaving that one out. One confirmation never stands for another, and one that isn't needed is ignored.
+- If a batch repeats several ready ones, `confirm_repeat` names the one with the lowest id.
 - A clerk's name is 1 to 64 lower-case letters, digits, dots, underscores or hyphens. Signing in ignores its case.
 - A batch shows the name that its clerk had when it was stored or signed off, even if the request began to arrive before a rename.
 - The audit log knows a clerk by the name that they were added under.

@@ -172,6 +172,13 @@ Lines is tables.Shared {
   fixed = ["batch_id", "number", "first_number", "text", "verdict", "problems"]
 }
 
+// The database fills this in, for each batch that has no rejected line.
+pub type Digests {}
+
+Digests is tables.Shared { name = "batch_digest" }
+
 pub fn batches(_: Clerk) -> sql.Writable<Batches, sql.Everyone> { Batches.rows() }
 
 pub fn lines(_: Clerk) -> sql.Writable<Lines, sql.Everyone> { Lines.rows() }
+
+pub fn digests(_: Clerk) -> sql.Rows<Digests> { Digests.rows().read_only() }

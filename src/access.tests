@@ -2,7 +2,7 @@ import keys
 import server/access_test { Customer }
 import server/scenarios
 import server/test_db
-import ./desk { administrator, good_line, new_batch, new_clerk, with_server }
+import ./desk { administrator, new_batch, new_clerk, paying, with_server }
 
 with scenarios
 with Keys, keys.KeyChecks = desk.server_keys()
@@ -13,8 +13,11 @@ fn set_up_pair(name: Str) -> Customer {
   (uploader, signer) = (new_clerk(name), new_clerk("{name}-second"))
   _ = new_batch(uploader, "a malformed line from {name}")
   _ = desk.corrected(uploader, new_batch(uploader, "a line to correct"), "1,a line from {name}")
-  _ = new_batch(uploader, good_line)
-  _ = signer.post("{new_batch(uploader, good_line)}/sign-off", "")
+
+  // The batch that's left repeats no other, so that it can be signed off too.
+  amount = 2 * name.bytes.sum(byte => Int(byte))
+  _ = new_batch(uploader, paying(amount))
+  _ = signer.post("{new_batch(uploader, paying(amount + 1))}/sign-off", "")
   _ = signer.get("/batches?after={signer.get("/batches?limit=1").text_at("next")}")
 
   (signed_out, left_open) = (desk.signed_in(name), desk.signed_in(name))

@@ -18,6 +18,7 @@ import ./correction
 import ./history
 import ./names { Names }
 import ./rejects
+import ./repeats
 import ./transfer { Problem, Verdict }
 
 // Room for the most lines that a file may have, at 40 bytes each.
@@ -249,10 +250,17 @@ fn show_changes(clerk: Clerk, edit tx: Tx, id: Id<Batches>) -> Changes {
   Changes { changes: history.read_changes(edit tx, clerk, found, earlier) }
 }
 
-data Confirmation is http.Query { digits_confirmed: Text? = none }
+// Each confirmation is read apart, and only if it's needed, so an odd one changes nothing else.
+data DigitsQuery is http.Query { digits_confirmed: Text? = none }
+data RepeatQuery is http.Query { repeat_confirmed: Text? = none }
 
-// The query is only read if there are digits to confirm, so that it changes nothing elsewhere.
-fn sign_off(clerk: Clerk, edit tx: Tx, id: Id<Batches>, query: http.Later<Confirmation>) -> Batch {
+fn sign_off(
+  clerk: Clerk,
+  edit tx: Tx,
+  id: Id<Batches>,
+  digits: http.Later<DigitsQuery>,
+  repeat: http.Later<RepeatQuery>,
+) -> Batch {
   // What `mark_ready` requires is true of the caller, and of the batch as it's stored.
   claim before mark_ready(_, _, signer, marked) {
     any names.of(_, whose) returned known { whose.id == clerk.id and known == signer }
@@ -272,6 +280,12 @@ fn sign_off(clerk: Clerk, edit tx: Tx, id: Id<Batches>, query: http.Later<Confir
     }
   }
 
+  claim before mark_ready(_, _, _, marked) {
+    any repeats.lock_and_find_ready(_, _, of) returned ready {
+      of == marked and (ready is none or confirms_repeat returned true)
+    }
+  }
+
   found = error.found(tx.find_for_update<Batch>(access.batches(clerk), id))
   earlier = history.earlier_batches(edit tx, clerk, found)
 
@@ -280,19 +294,33 @@ fn sign_off(clerk: Clerk, edit tx: Tx, id: Id<Batches>, query: http.Later<Confir
   if found.sign_off_refusal(earlier, signer) is some(why) { fail refused(why) }
 
   changed = history.read_changes(edit tx, clerk, found, earlier)
-  if changed.any(change => change.digit_written_in) and not confirms_digits(query) {
+  if changed.any(change => change.digit_written_in) and not confirms_digits(digits) {
     fail error.conflict(
       "An expected digit was written into an account. Check the batch's changes, and then sign off with ?digits_confirmed=true.",
       code: "confirm_digits",
     )
   }
 
+  // A confirmed repeat takes the lock too, so that one that's unconfirmed can't overlap it.
+  if repeats.lock_and_find_ready(edit tx, clerk, found) is some(ready)
+      and not confirms_repeat(repeat) {
+    fail error.conflict(
+      "Batch {ready} has the same lines, and is already ready. To pay them again, sign off with ?repeat_confirmed=true.",
+      code: "confirm_repeat",
+    )
+  }
+
   mark_ready(edit tx, clerk, signer, found)
 }
 
-fn confirms_digits(query: http.Later<Confirmation>) -> Bool {
+fn confirms_digits(query: http.Later<DigitsQuery>) -> Bool {
   sent = query.read() catch error.Error { status: 400, .. } { return false }
   sent.digits_confirmed == "true"
+}
+
+fn confirms_repeat(query: http.Later<RepeatQuery>) -> Bool {
+  sent = query.read() catch error.Error { status: 400, .. } { return false }
+  sent.repeat_confirmed == "true"
 }
 
 fn mark_ready(edit tx: Tx, clerk: Clerk, signer: Names, marked: Batch) -> Batch {

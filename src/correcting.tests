@@ -319,18 +319,6 @@ test "a digit that was expected of a later text than the first is noticed, and h
   })
 }
 
-const unconfirming_queries: List<Text> = [
-  "digits_confirmed=false",
-  "digits_confirmed=",
-  "digits_confirmed",
-  "digits_confirmed=1",
-  "digits_confirmed=TRUE",
-  "digits_confirmed=%ff",
-  "digits_confirmed=false&digits_confirmed=true",
-  "digits_confirmed=true&digits_confirmed=false",
-  "another=true",
-]
-
 test "only true confirms digits, and a refusal doesn't use up the signer's key" {
   with_server(() => {
     (ann, bo) = (new_clerk("ann"), new_clerk("bo").with_header("idempotency-key", "monday"))
@@ -339,7 +327,7 @@ test "only true confirms digits, and a refusal doesn't use up the signer's key" 
 
     // A later correction to another line doesn't hide it.
     path = corrected(ann, second, "2,{good_line}")
-    for query in unconfirming_queries {
+    for query in desk.unconfirming("digits_confirmed") {
       expect is_refused(bo.post("{path}/sign-off?{query}", ""), 409, "confirm_digits")
     }
 
@@ -350,9 +338,10 @@ test "only true confirms digits, and a refusal doesn't use up the signer's key" 
 test "the parameter changes nothing if no digit was written in" {
   with_server(() => {
     (ann, bo) = (new_clerk("ann"), new_clerk("bo"))
-    for query in unconfirming_queries + ["digits_confirmed=true"] {
-      mended = corrected(ann, new_batch(ann, "213456782,000000012,5.00"), "1,{good_line}")
-      for path in [mended, new_batch(ann, good_line)] {
+    for at, query in desk.unconfirming("digits_confirmed") + ["digits_confirmed=true"] {
+      swapped = new_batch(ann, "213456782,000000012,5.00")
+      mended = corrected(ann, swapped, "1,{desk.paying(100 + at)}")
+      for path in [mended, new_batch(ann, desk.paying(200 + at))] {
         expect bo.post("{path}/sign-off?{query}", "").status() == 200
       }
     }

@@ -215,5 +215,35 @@ pub Migrations is db.Schema {
           where signer.name = new.signed_off_by)
         """,
     ),
+
+    // Batches have the same digest if their lines have the same texts, in the same order. A NUL
+    // parts the texts, since none can have one. A trigger records it at the commit, with its
+    // owner's rights, so that another program's batches count too. An earlier build signs off a
+    // repeat without asking, so it mustn't start.
+    db.step(
+      "add_digests",
+      """
+        create table batch_digest (batch_id bigint primary key references batch, digest bytea not null);
+        create index batch_by_digest on batch_digest (digest, batch_id);
+        create function digest_of_lines(bigint) returns bytea language sql as $$
+          select sha256(string_agg(convert_to(text, 'UTF8'), decode('00', 'hex') order by number))
+          from batch_line where batch_id = $1 $$;
+        create function record_digest() returns trigger language plpgsql security definer as $$
+        begin
+          insert into batch_digest values (new.id, digest_of_lines(new.id));
+          return null;
+        end $$;
+        do $$ begin
+          execute format('alter function digest_of_lines set search_path = %I, pg_temp', current_schema());
+          execute format('alter function record_digest set search_path = %I, pg_temp', current_schema());
+        end $$;
+        create constraint trigger record_digest after insert on batch initially deferred
+          for each row when (new.rejected_count = 0) execute function record_digest();
+        insert into batch_digest select id, digest_of_lines(id) from batch
+        where rejected_count = 0 and exists (select from batch_line where batch_id = id)
+        """,
+    ).block_rollback(),
+    db_rules.on_update("digest_is_final", "batch_digest", "false"),
+    db_rules.on_delete("digest_is_kept", "batch_digest", "false"),
   ]
 }

@@ -160,6 +160,27 @@ test "no function of ours can be made to check the wrong table" {
   })
 }
 
+// ## Repeats
+
+test "a ready batch that another program wrote counts as repeated, and can't be hidden" {
+  with_server(() => {
+    (ann, bo) = (new_clerk("ann"), new_clerk("bo"))
+    expect refusal([
+      """
+        insert into batch (id, file_name, uploaded_by, line_count, rejected_count, signed_off_by, signed_off_at)
+        values (900, 'a.csv', 'ann', 2, 0, 'bo', now())
+        """,
+      "insert into batch_line values (900, 2, {desk.paying(2)}, 'accepted', '[]')",
+      "insert into batch_line values (900, 1, {desk.paying(1)}, 'accepted', '[]')",
+    ]) is none
+
+    expect breaks("digest_is_final", ["update batch_digest set digest = ''"])
+    expect breaks("digest_is_kept", ["delete from batch_digest"])
+    path = new_batch(ann, "{desk.paying(1)}\n{desk.paying(2)}")
+    expect desk.batch_repeated(bo.post("{path}/sign-off", "")) == "/batches/900"
+  })
+}
+
 // ## Replacements
 
 // Adds a batch of one line, which says that it replaces another.

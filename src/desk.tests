@@ -75,6 +75,9 @@ pub fn is_signed_in(client: TestClient) -> Bool {
 
 pub const good_line: Str = "123456782,000000012,5.00"
 
+// Returns a good line with this amount, for a batch that mustn't repeat another.
+pub fn paying(amount: Int) -> Text { "123456782,000000012,{amount}.00" }
+
 pub fn post_form(client: TestClient, parts: [multipart.Part], path: Str = "/batches") -> Reply {
   form = multipart.encode(parts) catch _ { panic("a test gives its parts plain names") }
   client.with_header("content-type", form.content_type).call_with_bytes("POST", path, form.body)
@@ -101,6 +104,21 @@ pub fn corrected(client: TestClient, path: Str, file: [u8]) -> Text {
 
 pub fn is_refused(reply: Reply, status: Int, code: Str) -> Bool {
   reply.status() == status and reply.text_at("code") == code
+}
+
+// Returns queries that come close to setting this parameter to true.
+pub fn unconfirming(name: Str) -> List<Text> {
+  [
+    "{name}=false",
+    "{name}=",
+    "{name}",
+    "{name}=1",
+    "{name}=TRUE",
+    "{name}=%ff",
+    "{name}=false&{name}=true",
+    "{name}=true&{name}=false",
+    "another=true",
+  ]
 }
 
 // Returns the only number in the message of a 409 with this code.

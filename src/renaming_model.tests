@@ -2,7 +2,7 @@
 // knows a clerk by their number, and uses none of the server's code.
 import keys
 import server/scenarios
-import ./desk { good_line, is_refused, new_clerk, with_server }
+import ./desk { is_refused, new_clerk, with_server }
 
 with scenarios
 with Keys, keys.KeyChecks = desk.server_keys()
@@ -25,7 +25,8 @@ test "renames, and the names on batches, agree with a plain model" (steps: Steps
     var holders = Map.of_pairs([("ann", 0), ("bo", 1)])
     clerks = [new_clerk("ann"), new_clerk("bo")]
 
-    for step in [Step.upload(0, is_good: false)] + steps {
+    for at, step in [Step.upload(0, is_good: false)] + steps {
+      good_line = desk.paying(at + 1)
       match step {
         :rename(who, to) => {
           reply = desk.rename(names[who].name, to.name)

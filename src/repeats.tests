@@ -55,6 +55,58 @@ test "of a corrected batch and its resent file that are signed off at once, one 
   })
 }
 
+test "of eight batches with the same lines that are signed off at once, one becomes ready" {
+  with_server(() => {
+    (ann, signers) = (new_clerk("ann"), [new_clerk("bo"), new_clerk("cy")])
+    paths = List.filled_by(8, _ => new_batch(ann, line))
+    replies = tasks.map_index(8, i => sign_off(signers[i % 2], paths[i]))
+    [[ready]] = test_db.rows("select '/batches/' || id from batch where status = 'ready'")
+      else panic("just one is ready")
+    for i, reply in replies {
+      expect if ready == paths[i] {
+        reply.status() == 200
+      } else {
+        ready == desk.batch_repeated(reply)
+      }
+    }
+  })
+}
+
+test "only true confirms a repeat, and a refusal doesn't use up the signer's key" {
+  with_server(() => {
+    (ann, bo) = (new_clerk("ann"), new_clerk("bo"))
+    (a, b) = (new_batch(ann, line), new_batch(ann, line))
+    keyed = bo.with_header("idempotency-key", "monday")
+    expect sign_off(bo, a).status() == 200
+    for query in desk.unconfirming("repeat_confirmed") + ["numbers_confirmed=true"] {
+      expect desk.batch_repeated(sign_off(keyed, b, query)) == a
+    }
+
+    expect sign_off(keyed, b, "repeat_confirmed=true").status() == 200
+  })
+}
+
+test "digits are confirmed before a repeat, and neither's parameter affects the other" {
+  with_server(() => {
+    (ann, bo) = (new_clerk("ann"), new_clerk("bo"))
+    (swapped, written_in) = ("213456782,000000012,9.50", "1,213456783,000000012,9.50")
+    a = corrected(ann, new_batch(ann, swapped), written_in)
+    b = corrected(ann, new_batch(ann, swapped), written_in)
+    expect sign_off(bo, a, "digits_confirmed=true&repeat_confirmed=%ff").status() == 200
+
+    for query in desk.unconfirming("digits_confirmed") {
+      expect is_refused(sign_off(bo, b, query), 409, "confirm_digits")
+      expect is_refused(sign_off(bo, b, "{query}&repeat_confirmed=true"), 409, "confirm_digits")
+    }
+
+    for query in desk.unconfirming("repeat_confirmed") {
+      expect desk.batch_repeated(sign_off(bo, b, "{query}&digits_confirmed=true")) == a
+    }
+
+    expect sign_off(bo, b, "digits_confirmed=true&repeat_confirmed=true").status() == 200
+  })
+}
+
 test "batches from before the upgrade stay ready, and count as repeated" {
   old_rows: [Sql] = [
     """

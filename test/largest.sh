@@ -102,3 +102,30 @@ do :; done
 wait $senders
 sort large.statuses small.statuses | uniq -c
 [ "$(sort -u large.statuses small.statuses)" = 201 ]
+
+# Eight of the largest differ from batch 1 in just their last line. They're signed off at once, and
+# one becomes ready.
+sed '$ s/00$/01/' accepted.csv > almost.csv
+ids=
+for _ in $(seq 8); do
+  call 201 ann /batches -F file=@almost.csv
+  ids="$ids $(head -c 40 reply | tr -cd 0-9)"
+done
+
+senders=
+for id in $ids; do
+  curl -s -w '\n' -b bo.cookies -X POST "$URL/batches/$id/sign-off" > "$id.signed" &
+  senders="$senders $!"
+done
+
+wait $senders
+cat ./*.signed > reply
+has 1 '"status":"ready"'
+has 7 '"code":"confirm_repeat"'
+
+# This one does repeat batch 1.
+call 201 ann /batches -F file=@accepted.csv
+id=$(head -c 40 reply | tr -cd 0-9)
+call 409 bo "/batches/$id/sign-off" -X POST
+has 1 'Batch 1 '
+call 200 bo "/batches/$id/sign-off?repeat_confirmed=true" -X POST
