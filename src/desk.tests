@@ -92,9 +92,9 @@ fn path_of(reply: Reply) -> Text { "/batches/{reply.int_at("batch.id")}" }
 // Uploads a file, and returns the new batch's path.
 pub fn new_batch(client: TestClient, file: [u8]) -> Text { path_of(upload(client, file)) }
 
-pub fn correct(client: TestClient, path: Str, file: [u8]) -> Reply {
+pub fn correct(client: TestClient, path: Str, file: [u8], query: Str = "") -> Reply {
   name = "{client.name}'s corrections.csv"
-  post_form(client, [:file("file", name, "text/csv", file)], "{path}/corrections")
+  post_form(client, [:file("file", name, "text/csv", file)], "{path}/corrections{query}")
 }
 
 // Corrects a batch, and returns the new batch's path.
@@ -132,3 +132,6 @@ fn number_in(reply: Reply, code: Str) -> Int {
 
 // Returns the path of the ready batch that a sign-off was refused for repeating.
 pub fn batch_repeated(reply: Reply) -> Text { "/batches/{number_in(reply, "confirm_repeat")}" }
+
+// Returns the position in its file of the number that a correction was refused for.
+pub fn position_to_confirm(reply: Reply) -> Int { number_in(reply, "confirm_numbers") }

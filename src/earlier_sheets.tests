@@ -1,0 +1,46 @@
+// Corrects batches by numbers that an earlier sheet gave to other lines.
+import keys
+import server/scenarios { Reply, TestClient }
+import server/test_db
+import ./desk {
+  correct, corrected, is_refused, new_batch, new_clerk, position_to_confirm, with_server,
+}
+
+with scenarios
+with Keys, keys.KeyChecks = desk.server_keys()
+
+const first_file: Str = "from,to,amount\n213456782,000000012,9.50\n000000024,000000050,40.00"
+
+test "a number that another rejected line had is used only if that's confirmed" {
+  with_server(() => {
+    ann = new_clerk("ann")
+    c = corrected(ann, new_batch(ann, first_file), "1,drop")
+    late = "2,123456782,000000012,9.50"
+    expect position_to_confirm(correct(ann, c, late)) == 1
+    expect ann.get(c).text_at("batch.status") == "rejected"
+    expect is_refused(correct(ann, c, "{late}\n3,drop"), 400, "bad_correction")
+
+    keyed = ann.with_header("idempotency-key", "monday")
+    both = "1,123456782,000000012,9.50\n2,000000024,000000012,40.00"
+    expect position_to_confirm(correct(keyed, c, both)) == 1
+    expect test_db.rows("select id from batch").size == 2
+
+    reply = correct(keyed, c, both, "?numbers_confirmed=true")
+    expect reply.status() == 201 and reply.text_at("batch.status") == "accepted"
+    expect reply.int_at("lines.size") == 2
+    expect reply.text_at("lines.0.text") == "123456782,000000012,9.50"
+    expect reply.text_at("lines.1.text") == "000000024,000000012,40.00"
+  })
+}
+
+test "a number that only an accepted line or the same line had needs no confirmation" {
+  with_server(() => {
+    ann = new_clerk("ann")
+    var path = new_batch(ann, "oops\n123456782,000000012,5.00\n213456782,000000012,6.00")
+    for file in ["1,drop", "2,oops again", "2,123456782,000000012,6.00"] {
+      path = corrected(ann, path, file)
+    }
+
+    expect ann.get(path).text_at("batch.status") == "accepted"
+  })
+}
