@@ -101,6 +101,22 @@ fn make_edits(edit lives: List<Life>, edits: [Edit]) -> List<Text> {
   file
 }
 
+// Returns the place in the first file of the line that has this number.
+fn holder(lives: [Life], number: Int) -> Int? {
+  places = List.filled_by(lives.size, at => at).filter(at => lives[at].now is not none)
+  places.get(number - 1)
+}
+
+// Says whether the entry's number was that of a different rejected line in any of these batches.
+fn is_in_doubt(entry: Str, lives: [Life], batches: [(Text, List<Life>)]) -> Bool {
+  number = entry.cut(',').0.to_int() else panic("the model wrote this")
+  batches.any(
+    ((_, then)) => holder(then, number) is some(at)
+      and at != holder(lives, number)
+      and then[at].now?.is_accepted() == false
+  )
+}
+
 // ## The comparison
 
 fn expect_shown(client: TestClient, path: Str, lives: [Life]) {
@@ -132,10 +148,16 @@ test "batches, changes and sign-offs agree with a plain model" (file: File, roun
       if sent.is_empty() { continue }
       if round.is_reversed { sent.reverse() }
 
-      reply = desk.correct(clerks[Int(round.by)], path, sent.join("\n"))
+      var reply = desk.correct(clerks[Int(round.by)], path, sent.join("\n"))
       if next.all(life => life.now is none) {
         expect is_refused(reply, 400, "nothing_left")
         continue
+      }
+
+      if sent.find_where(entry => is_in_doubt(entry, lives, batches)) is some(index) {
+        expect desk.position_to_confirm(reply) == index + 1
+        reply =
+          desk.correct(clerks[Int(round.by)], path, sent.join("\n"), "?numbers_confirmed=true")
       }
 
       path = "/batches/{reply.int_at("batch.id")}"

@@ -44,3 +44,56 @@ test "a number that only an accepted line or the same line had needs no confirma
     expect ann.get(path).text_at("batch.status") == "accepted"
   })
 }
+
+// ## Branches that write from any sheet
+
+// Each line's text says which payment it is, so it's plain which one a correction reached.
+data Payment { amount: Int, text: Text }
+
+type Wish = drop | mend | botch
+type Age = Int where 0 <= it <= 3
+type Number = Int where 1 <= it <= 3
+
+// It's about one line of the sheet that's `age` batches old.
+data Letter { age: Age, number: Number, wish: Wish }
+
+fn Payment.is_rejected(self) -> Bool { @text != desk.paying(@amount) }
+
+fn Payment.after(self, wish: Wish) -> Payment? {
+  match wish {
+    :drop => none
+    :mend => Payment { amount: @amount, text: desk.paying(@amount) }
+    :botch => Payment { amount: @amount, text: "{@text}?" }
+  }
+}
+
+test "a correction reaches only the line that its branch meant" (letters: [Letter; 8]) {
+  set_time_limit(5m)
+  with_server(() => {
+    ann = new_clerk("ann")
+    var now = List.filled_by(12, at => Payment { amount: at + 1, text: "payment {at + 1}" })
+    var path = new_batch(ann, now.map(payment => payment.text).join("\n"))
+    var sheets: List<List<Payment>> = [now]  // The newest comes first.
+
+    for letter in letters {
+      age = min(letter.age, sheets.size - 1)
+      meant = sheets[age][letter.number - 1]
+      if not meant.is_rejected() { continue }
+      wanted = meant.after(letter.wish)
+
+      // The clerk confirms the number only if it's from the newest sheet.
+      query: Str = if age == 0 { "?numbers_confirmed=true" } else { "" }
+      reply = correct(ann, path, "{letter.number},{wanted?.text else "drop"}", query)
+      if reply.status() != 201 {
+        expect age > 0 and ann.get(path).text_at("batch.status") == "rejected"
+        continue
+      }
+
+      now = now.filter_map(payment => if payment.amount == meant.amount { wanted } else { payment })
+      expect List.filled_by(reply.int_at("lines.size"), at => reply.text_at("lines.{at}.text"))
+        == now.map(payment => payment.text)
+      path = "/batches/{reply.int_at("batch.id")}"
+      sheets.insert(0, now)
+    }
+  })
+}
