@@ -19,6 +19,7 @@
 13. One name never stands for two different clerks, even if it's asked for twice at once.
 14. A refused rename changes nothing.
 15. A batch that repeats a ready one never becomes ready unless I confirm that when I sign it off, even if both are signed off at once.
+16. A correction that was written from an earlier sheet never changes or drops a different line unless I confirm its numbers.
 
 ## Other rules
 - Every clerk who has changed their first password sees every batch.
@@ -37,6 +38,7 @@
 - A correction has an upload's rules for files and keys. A key that was used for either is used up for both.
 - In a correction, only the exact word `drop` drops a line. `3,DROP` gives line 3 that text, and `3,` makes it blank. A blank line in the file itself is a `bad_correction`.
 - A correction may give a line the text that it already has, and still counts as one of the ten.
+- A correction's numbers may need confirming even if it drops that line or leaves its text as it is, and even if nobody downloaded the earlier sheet.
 - Toward a corrected batch's 4 MiB, every line counts one byte for its ending, even the last.
 - A line that has only moved up, or is back to its first text, isn't among the changes.
 - For `digit_written_in`, only a text with three fields has accounts, and a digit was expected only where the line's problems gave one. That can be on a malformed line.

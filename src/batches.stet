@@ -122,11 +122,14 @@ fn unreadable(why: batch_file.Unreadable) -> error.Error {
   }
 }
 
+data NumbersQuery is http.Query { numbers_confirmed: Text? = none }
+
 // The id is read late, since an upload's refusals come before any 404.
 fn correct(
   clerk: Clerk,
   edit tx: Tx,
   id: http.Later<Id<Batches>>,
+  numbers: http.Later<NumbersQuery>,
   form: multipart.Form,
 ) -> Created<Report> {
   // Nothing is stored unless the batch was still rejected when it was locked.
@@ -164,6 +167,15 @@ fn correct(
       and lines == stored
   }
 
+  // Nothing is stored if a number may have meant another line, unless the clerk confirmed it.
+  claim before add_batch(_, _, _, _, _) {
+    confirms_numbers returned true
+      or any history.first_reused_number(_, _, lines, sent, searched) returned none {
+        any correction.apply(to, applied) returned _ { to == lines and applied == sent }
+          and any history.earlier_batches(_, _, _) returned earlier { earlier == searched }
+      }
+  }
+
   file = only_file(form)
   entries = batch_file.split(file.content) catch e { fail unreadable(e) }
 
@@ -174,6 +186,15 @@ fn correct(
 
   old_lines = history.traced_lines(edit tx, clerk, found)
   drafts = correction.apply(old_lines, entries) catch e { fail not_applied(e) }
+  if not confirms_numbers(numbers)
+      and history.first_reused_number(edit tx, clerk, old_lines, entries, earlier)
+        is some(position) {
+    fail error.conflict(
+      "The file's line {position} names a number that a different line had on an earlier sheet. Check the numbers against the newest sheet, and then send the file with ?numbers_confirmed=true.",
+      code: "confirm_numbers",
+    )
+  }
+
   lines = batch_file.judge(drafts.map(draft => draft.text[..]))
 
   added = add_batch(edit tx, clerk, file, lines, replaces: found.id)
@@ -184,6 +205,11 @@ fn correct(
     "update {access.batches(clerk)} set replaced_by = {added.id} where id = {found.id}"
   )
   Created(Report { batch: added, lines })
+}
+
+fn confirms_numbers(query: http.Later<NumbersQuery>) -> Bool {
+  sent = query.read() catch error.Error { status: 400, .. } { return false }
+  sent.numbers_confirmed == "true"
 }
 
 fn uncorrectable(why: batch.Uncorrectable) -> error.Error {

@@ -29,6 +29,9 @@ const first_file: Str = """
 const first_correction: Str = "3,123456782,000000012,9.50\n1,drop"
 const second_correction: Str = "3,000000024,000000036,0040.00"
 
+// A number that moved to another line when one was dropped needs this.
+const confirmed: Str = "?numbers_confirmed=true"
+
 const no_changes: Str = `{"changes":[]}`
 
 fn stored_batch_count() -> Int { test_db.rows("select id from batch").size }
@@ -106,7 +109,7 @@ test "the changes are from the first file, over every correction since" {
     ann = new_clerk("ann")
     a = new_batch(ann, first_file)
     b = corrected(new_clerk("bo"), a, first_correction)
-    c = corrected(new_clerk("cy"), b, second_correction)
+    c = corrected(new_clerk("cy"), b, second_correction, confirmed)
     entries = [
       `{"first_number":1,"was":"from,to,amount","digit_written_in":false}`,
       `{"first_number":3,"was":"213456782,000000012,9.50","number":2,"now":"123456782,000000012,9.50","digit_written_in":false}`,
@@ -125,7 +128,7 @@ test "nobody who had a part in a batch can sign it off, and a replaced batch is 
     (ann, bo, cy, di) = (new_clerk("ann"), new_clerk("bo"), new_clerk("cy"), new_clerk("di"))
     a = new_batch(ann, first_file)
     b = corrected(bo, a, first_correction)
-    c = corrected(cy, b, second_correction)
+    c = corrected(cy, b, second_correction, confirmed)
     expect listed(di, "accepted") == [c]
 
     for clerk in [ann, bo, cy] {
@@ -326,7 +329,7 @@ test "only true confirms digits, and a refusal doesn't use up the signer's key" 
     second = corrected(ann, first, "1,drop\n2,000000012,213456783,9.50")
 
     // A later correction to another line doesn't hide it.
-    path = corrected(ann, second, "2,{good_line}")
+    path = corrected(ann, second, "2,{good_line}", confirmed)
     for query in desk.unconfirming("digits_confirmed") {
       expect is_refused(bo.post("{path}/sign-off?{query}", ""), 409, "confirm_digits")
     }

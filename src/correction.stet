@@ -76,6 +76,28 @@ pub fn apply(lines: [Traced], file: [Str]) -> List<Draft> {
   drafts
 }
 
+// Returns the position in the file of the first number that a different rejected line had in
+// `earlier`, which is the whole of a batch that led to this one.
+pub fn first_reused_number(lines: [Traced], file: [Str], earlier: [Traced]) -> Int? {
+  // If there's none, a file that was written from that batch's sheet reaches the lines it meant.
+  claim if result is none {
+    every at, meant in earlier {
+      if meant.verdict is not :accepted and any entry in file { names(entry, at + 1) } {
+        at >= lines.size or lines[at].first_number == meant.first_number
+      }
+    }
+  }
+
+  index = try file.find_where(
+    entry => parse(entry) is some((number, _))
+      and lines.get(number - 1) is some(line)
+      and earlier.get(number - 1) is some(was)
+      and was.verdict is not :accepted
+      and was.first_number != line.first_number
+  )
+  index + 1
+}
+
 type Fix = keep | drop | rewrite(Text)
 
 // Returns what's to be done with each of the batch's lines.
@@ -129,6 +151,10 @@ pub spec fn is_in_order(lines: [Traced]) -> Bool {
   every a in 0..lines.size {
     every b in 0..a { lines[b].first_number < lines[a].first_number }
   }
+}
+
+spec fn names(entry: Str, number: Int) -> Bool {
+  parse(entry) is some((named, _)) and named == number
 }
 
 // The file's line names a rejected line, which none above it does.

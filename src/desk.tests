@@ -98,8 +98,8 @@ pub fn correct(client: TestClient, path: Str, file: [u8], query: Str = "") -> Re
 }
 
 // Corrects a batch, and returns the new batch's path.
-pub fn corrected(client: TestClient, path: Str, file: [u8]) -> Text {
-  path_of(correct(client, path, file))
+pub fn corrected(client: TestClient, path: Str, file: [u8], query: Str = "") -> Text {
+  path_of(correct(client, path, file, query))
 }
 
 pub fn is_refused(reply: Reply, status: Int, code: Str) -> Bool {

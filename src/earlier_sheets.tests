@@ -3,7 +3,7 @@ import keys
 import server/scenarios { Reply, TestClient }
 import server/test_db
 import ./desk {
-  correct, corrected, is_refused, new_batch, new_clerk, position_to_confirm, with_server,
+  correct, corrected, good_line, is_refused, new_batch, new_clerk, position_to_confirm, with_server,
 }
 
 with scenarios
@@ -42,6 +42,36 @@ test "a number that only an accepted line or the same line had needs no confirma
     }
 
     expect ann.get(path).text_at("batch.status") == "accepted"
+  })
+}
+
+test "the position is that of the first such number in the file, on whichever sheet it was" {
+  with_server(() => {
+    ann = new_clerk("ann")
+
+    // Number 4 was a different rejected line's only in the first batch, and 5 only in the second.
+    first = new_batch(ann, "a\nb\n{good_line}\nd\n{good_line}\nf\ng")
+    second = corrected(ann, first, "2,drop")
+    third = corrected(ann, second, "3,drop")
+    expect position_to_confirm(correct(ann, third, "1,x\n4,x\n5,x")) == 2
+    expect position_to_confirm(correct(ann, third, "1,x\n5,drop\n4,x")) == 2
+    expect correct(ann, third, "1,x").status() == 201
+  })
+}
+
+test "only true confirms the numbers, and every other refusal comes first" {
+  with_server(() => {
+    ann = new_clerk("ann")
+    first = new_batch(ann, "a\nb\n{"c".repeat(3 << 20)}")
+    path = corrected(ann, first, "1,drop")
+    others: List<Text> = ["digits_confirmed=true", "repeat_confirmed=true"]
+    for query in desk.unconfirming("numbers_confirmed") + others {
+      expect position_to_confirm(correct(ann, path, "1,x", "?{query}")) == 1
+    }
+
+    expect is_refused(correct(ann, first, "1,x"), 409, "already_replaced")
+    expect is_refused(correct(ann, path, "1,drop\n2,drop"), 400, "nothing_left")
+    expect is_refused(correct(ann, path, "1,{"x".repeat(2 << 20)}"), 413, "too_large")
   })
 }
 

@@ -52,3 +52,24 @@ pub fn read_changes(edit tx: Tx, clerk: Clerk, of: Batch, earlier: [Batch]) -> L
 
   found
 }
+
+// Returns the position in a file of corrections to these lines of the first number that a different
+// rejected line had in any of the earlier batches.
+pub fn first_reused_number(
+  edit tx: Tx,
+  clerk: Clerk,
+  lines: [Traced],
+  file: [Str],
+  earlier: [Batch],
+) -> Int? {
+  var positions = List<Int>()
+  for batch in earlier {
+    // No line has been dropped since, so each still has the number that it had.
+    if batch.line_count == lines.size { continue }
+
+    found = correction.first_reused_number(lines, file, traced_lines(edit tx, clerk, batch))
+    if found is some(position) { positions.push(position) }
+  }
+
+  positions.min()
+}

@@ -1,0 +1,47 @@
+#!/bin/sh
+# Runs the longest history of the most lines through the built server, where every correction drops
+# a line and so moves the rest.
+set -e
+
+export ADMIN_TOKEN=a-token-for-this-script
+"$PROGRAM" &
+server=$!
+trap 'kill $server; wait $server' EXIT
+curl -sf --retry 60 --retry-delay 1 --retry-all-errors "$URL/healthz" > /dev/null
+
+# call STATUS CLERK PATH [ARGUMENTS]: makes a request, checks its status and saves its body in `reply`.
+call() {
+  wanted=$1 jar=$2.cookies path=$3
+  shift 3
+  got=$(curl -s -o reply -w '%{http_code} %{time_total}s %{size_download} bytes' -b "$jar" -c "$jar" "$URL$path" "$@")
+  echo "$path: $got"
+  [ "${got%% *}" = "$wanted" ] || { head -c 300 reply; exit 1; }
+}
+
+# has COUNT TEXT: checks how many times the last reply has the text.
+has() {
+  got=$(grep -aoF "$2" reply | wc -l)
+  [ "$got" -eq "$1" ] || { echo "expected $1 of $2, but found $got"; exit 1; }
+}
+
+for name in ann bo; do
+  first="first password of $name" own="the password of $name"
+  credentials="{\"name\": \"$name\", \"password\": \"$first\"}"
+  call 201 administrator /clerks --json "$credentials" -H "Authorization: Bearer $ADMIN_TOKEN"
+  call 204 "$name" /session --json "$credentials"
+  call 204 "$name" /password -X PUT --json "{\"old_password\": \"$first\", \"new_password\": \"$own\"}"
+  call 204 "$name" /session --json "{\"name\": \"$name\", \"password\": \"$own\"}"
+done
+
+yes 213456782,000000012,9.50 | head -n 100000 > first.csv
+call 201 ann /batches -F file=@first.csv
+echo 1,drop > drop.csv
+for id in $(seq 9); do
+  call 201 ann "/batches/$id/corrections?numbers_confirmed=true" -F file=@drop.csv
+done
+
+seq 99991 | sed 's/$/,123456782,000000012,9.50/' > every.csv
+call 409 ann /batches/10/corrections -F file=@every.csv
+has 1 confirm_numbers
+call 201 ann '/batches/10/corrections?numbers_confirmed=true' -F file=@every.csv
+has 1 '"status":"accepted"'
