@@ -322,6 +322,47 @@ test "a digit that was expected of a later text than the first is noticed, and h
   })
 }
 
+// Returns each change's `digit_written_in`.
+fn marks(client: TestClient, path: Str) -> List<Bool> {
+  reply = client.get("{path}/changes")
+  List.filled_by(
+    reply.int_at("changes.size"),
+    at => reply.json_at("changes.{at}.digit_written_in") == "true",
+  )
+}
+
+test "an expected digit that's written in on another line has to be confirmed" {
+  with_server(() => {
+    (ann, bo) = (new_clerk("ann"), new_clerk("bo"))
+    for is_repeat in [false, true] {
+      first = new_batch(ann, "from,to,amount\n213456782,000000012,9.50")
+      path = corrected(ann, first, "1,213456783,000000012,9.50\n2,drop")
+      expect marks(bo, path) == [true, false]
+      expect is_refused(bo.post("{path}/sign-off", ""), 409, "confirm_digits")
+
+      var reply = bo.post("{path}/sign-off?digits_confirmed=true", "")
+      if is_repeat {
+        expect is_refused(reply, 409, "confirm_repeat")
+        reply = bo.post("{path}/sign-off?digits_confirmed=true&repeat_confirmed=true", "")
+      }
+
+      expect reply.status() == 200
+    }
+  })
+}
+
+test "an expected digit counts in the other field, but not on a line that's unchanged" {
+  with_server(() => {
+    (ann, bo) = (new_clerk("ann"), new_clerk("bo"))
+    moved = corrected(ann, new_batch(ann, "213456782,000000012,7.00"), "1,000000012,213456783,7.00")
+    expect marks(bo, moved) == [true]
+
+    first = new_batch(ann, "213456783,000000012,3.00\n213456782,000000012,4.00")
+    path = corrected(ann, first, "2,123456782,000000012,4.00")
+    expect marks(bo, path) == [false] and bo.post("{path}/sign-off", "").status() == 200
+  })
+}
+
 test "only true confirms digits, and a refusal doesn't use up the signer's key" {
   with_server(() => {
     (ann, bo) = (new_clerk("ann"), new_clerk("bo").with_header("idempotency-key", "monday"))
