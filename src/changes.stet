@@ -75,15 +75,11 @@ pub fn mark_written_in(edit changes: List<Change>, earlier: [Traced]) {
     changes[at] == Change { ..was, digit_written_in: changes[at].digit_written_in }
   }
 
-  claim if correction.is_in_order(earlier) {
-    every at, was in old changes {
-      changes[at].digit_written_in
-        == (was.digit_written_in or any line in earlier {
-          line.first_number == was.first_number
-            and was.now is some(now)
-            and has_digit_written_in(line.text, now)
-        })
-    }
+  // It doesn't matter which line or field had the wrong account, or which has the valid one.
+  claim every at, was in old changes {
+    changes[at].digit_written_in
+      == (was.digit_written_in
+        or (was.now is some(now) and any account in accounts_of(now) { is_patched(account, earlier) }))
   }
 
   places = places_in(earlier)
@@ -140,6 +136,17 @@ spec fn is_now(change: Change, line: Traced) -> Bool {
   change.first_number == line.first_number
     and change.number == line.number
     and change.now == line.text
+}
+
+spec fn accounts_of(line: [u8]) -> [[u8]] {
+  [from, to, _] = line.parts(',') else return []
+  [from, to]
+}
+
+spec fn is_patched(account: [u8], earlier: [Traced]) -> Bool {
+  any line in earlier {
+    any wrong in accounts_of(line.text) { has_new_last_digit(wrong, account) }
+  }
 }
 
 // This is the harm, with no mention of what was expected: a wrong account was made valid by

@@ -40,10 +40,12 @@ fn Wording.is_accepted(self) -> Bool {
   self is :transfer(from, to, true) and from.is_valid and to.is_valid
 }
 
+fn Wording.accounts(self) -> List<Account> {
+  if self is :transfer(from, to, _) { [from, to] } else { [] }
+}
+
 fn Wording.has_digit_expected_of(self, earlier: Wording) -> Bool {
-  self is :transfer(from, to, _)
-    and earlier is :transfer(earlier_from, earlier_to, _)
-    and (from.text == earlier_from.with_expected_digit or to.text == earlier_to.with_expected_digit)
+  @accounts().any(now => earlier.accounts().any(was => now.text == was.with_expected_digit))
 }
 
 // A line of the first file. `now` is none once it has been dropped.
@@ -67,7 +69,7 @@ fn entries(lives: [Life]) -> List<Entry> {
       number: life.now.map(_ => lives[..at].count(above => above.now is not none) + 1),
       now: life.now.map(now => now.text()),
       digit_written_in: life.now is some(now)
-        and life.earlier.any(was => now.has_digit_expected_of(was)),
+        and lives.any(other => other.earlier.any(was => now.has_digit_expected_of(was))),
     })
   }
 
