@@ -41,7 +41,7 @@
 - A correction's numbers may need confirming even if it drops that line or leaves its text as it is, and even if nobody downloaded the earlier sheet.
 - Toward a corrected batch's 4 MiB, every line counts one byte for its ending, even the last.
 - A line that has only moved up, or is back to its first text, isn't among the changes.
-- For `digit_written_in`, only a text with three fields has accounts, and a digit was expected only where the line's problems gave one. That can be on a malformed line.
+- For `digit_written_in`, only a text with three fields has accounts, and a digit was expected only where the line's problems gave one. That can be on a malformed line. A changed line is marked even if it had that account from the start, and only its other fields were mended.
 - Only the exact value `true` confirms anything. Any other, or a parameter that's given twice, is the same as leaving that one out. One confirmation never stands for another, and one that isn't needed is ignored.
 - If a batch repeats several ready ones, `confirm_repeat` names the one with the lowest id.
 - A clerk's name is 1 to 64 lower-case letters, digits, dots, underscores or hyphens. Signing in ignores its case.

@@ -79,14 +79,15 @@ pub fn mark_written_in(edit changes: List<Change>, earlier: [Traced]) {
   claim every at, was in old changes {
     changes[at].digit_written_in
       == (was.digit_written_in
-        or (was.now is some(now) and any account in accounts_of(now) { is_patched(account, earlier) }))
+        or (was.now is some(now)
+          and any account in accounts_of(now) { is_patched(account, earlier) }))
   }
 
-  places = places_in(earlier)
+  stems = stems_given_digits(earlier)
   for edit change in changes {
     if change.now is some(now)
-        and places.get(change.first_number) is some(at)
-        and has_digit_written_in(earlier[at].text, now) {
+        and accounts(now) is some((from, to))
+        and (is_written_in(from, stems) or is_written_in(to, stems)) {
       change.digit_written_in = true
     }
   }
@@ -102,28 +103,38 @@ fn places_in(lines: [Traced]) -> Map<Int, Int> {
   places
 }
 
-fn has_digit_written_in(earlier: Str, now: Str) -> Bool {
-  claim result
-    == (earlier.bytes.parts(',') is [earlier_from, earlier_to, _]
-      and now.bytes.parts(',') is [from, to, _]
-      and (has_new_last_digit(earlier_from, from) or has_new_last_digit(earlier_to, to)))
+// Returns the first eight digits of each account that was given an expected digit.
+fn stems_given_digits(lines: [Traced]) -> Set<List<u8>> {
+  claim every stem: List<u8> {
+    result.has(stem) == any line in lines {
+      any account in accounts_of(line.text) { is_stem_of_wrong(stem, account) }
+    }
+  }
 
-  (earlier_from, earlier_to) = accounts(earlier) else return false
-  (from, to) = accounts(now) else return false
-  is_written_in(earlier_from, from) or is_written_in(earlier_to, to)
+  var stems = Set<List<u8>>()
+  for line in lines {
+    (from, to) = accounts(line.text) else continue
+    if account_number.check(from) is :wrong_check_digit(_) { stems.add(from.bytes[..8]) }
+    if account_number.check(to) is :wrong_check_digit(_) { stems.add(to.bytes[..8]) }
+  }
+
+  stems
 }
 
 fn accounts(line: Str) -> (Str, Str)? {
+  claim match result {
+    some((from, to)) => accounts_of(line) == [from.bytes, to.bytes]
+    none => accounts_of(line).size == 0
+  }
+
   (from, rest) = line.cut(',')
   (to, amount) = (try rest).cut(',')
   if (try amount).has(',') { none } else { (from, to) }
 }
 
-fn is_written_in(earlier: [u8], now: [u8]) -> Bool {
-  account_number.check(earlier) is :wrong_check_digit(expected)
-    and now.size == 9
-    and now[..8] == earlier[..8]
-    and now[8] == '0' + expected
+// The expected digit is the only one that makes a stem valid.
+fn is_written_in(account: [u8], stems: Set<List<u8>>) -> Bool {
+  account_number.check(account) is :valid and stems.has(account[..8])
 }
 
 // ## Terms for the claims
@@ -141,6 +152,13 @@ spec fn is_now(change: Change, line: Traced) -> Bool {
 spec fn accounts_of(line: [u8]) -> [[u8]] {
   [from, to, _] = line.parts(',') else return []
   [from, to]
+}
+
+spec fn is_stem_of_wrong(stem: [u8], account: [u8]) -> Bool {
+  account_number.is_nine_digits(account)
+    and not account_number.is_valid(account)
+    and account_number.remainder(account) != 10
+    and account[..8] == stem
 }
 
 spec fn is_patched(account: [u8], earlier: [Traced]) -> Bool {

@@ -12,11 +12,20 @@ test "a line that's different or gone has a change, and one that has only moved 
   ]
 }
 
+fn has_digit_written_in(earlier: Str, now: Str) -> Bool {
+  first = [line(1, 1, earlier)]
+  var changes = between(first, [line(1, 1, now)])
+  mark_written_in(edit changes, first)
+  changes[0].digit_written_in
+}
+
 // The digit that's expected of 213456782 is 3, and 000000050 has a remainder of ten.
 test "an account is written in if it's the earlier one with the expected digit" {
   (earlier, now) = each(
     ("213456782,000000012,9.50", "213456783,000000012,9.50"),
     ("000000012,213456782,9.50", "000000012,213456783,9.50"),
+    ("213456782,000000012,9.50", "000000012,213456783,9.50"),
+    ("000000012,213456782,9.50", "213456783,000000012,9.50"),
     ("213456782,12,nine", "213456783,000000024,9.00"),
     ("213456782,000000012,9.50", "213456783,12,nine"),
     ("000000001,000000012,9.50", "000000000,000000012,9.50"),
@@ -29,7 +38,6 @@ test "no other account is written in" {
     ("213456782,000000012,9.50", "123456782,000000012,9.50"),
     ("213456782,000000012,9.50", "213456784,000000012,9.50"),
     ("213456782,000000012,9.50", "2134567830,000000012,9.50"),
-    ("213456782,000000012,9.50", "000000012,213456783,9.50"),
     ("213456782,000000012,9.50", "213456783,000000012"),
     ("213456782,000000012,9,50", "213456783,000000012,9.50"),
     ("213456783,000000012,nine", "213456783,000000012,9.00"),
@@ -40,11 +48,11 @@ test "no other account is written in" {
   expect not has_digit_written_in(earlier, now)
 }
 
-test "only a line's own earlier text counts, wherever it stood" {
+test "any line of any earlier batch counts, and a dropped line is never marked" {
   (wrong, written) = ("213456782,000000012,9.50", "213456783,000000012,9.50")
-  first = [line(1, 1, wrong), line(2, 2, "b"), line(3, 3, "c")]
-  var changes = between(first, [line(1, 2, written), line(2, 3, written)])
+  first = [line(1, 1, "a"), line(2, 2, "b"), line(3, 3, "c")]
+  var changes = between(first, [line(1, 2, written), line(2, 3, "d")])
   mark_written_in(edit changes, [line(1, 2, "b"), line(2, 3, wrong)])
   mark_written_in(edit changes, first)
-  expect changes.map(change => change.digit_written_in) == [false, false, true]
+  expect changes.map(change => change.digit_written_in) == [false, true, false]
 }
