@@ -185,11 +185,18 @@ test "a clerk's name doesn't sign her in, even if she's renamed to the password 
   })
 }
 
-test "a first password still signs a clerk in if it becomes her name" {
+test "a first password doesn't sign a clerk in for as long as it's her name" {
   with_server(() => {
-    expect administrator().post("/clerks", credentials(maiden_name, married_name)).status() == 201
-    expect rename(maiden_name, married_name).status() == 200
-    expect try_sign_in(married_name, married_name).status() == 204
+    expect administrator().post("/clerks", credentials("dii", "di.lawson")).status() == 201
+    expect rename("dii", "di.lawson").status() == 200
+    refused = try_sign_in("di.lawson", "di.lawson")
+    expect refused.status() == 401 and refused.body == try_sign_in("di.lawson", "a guess").body
+
+    expect rename("di.lawson", "di").status() == 200
+    reply = try_sign_in("di", "di.lawson")
+    expect reply.status() == 204
+    expect scenarios.as_user("di").with_login(reply).get("/session").body
+      == `{"name":"di","must_change_password":true}`
   })
 }
 
