@@ -1,7 +1,7 @@
 # Notes
 
 ## Open questions about the spec
-- What should happen if a clerk is renamed to the password that they chose? The ticket has them sign in with the same password, but rule 9 says that their name doesn't sign them in. Rule 9 is kept: the rename succeeds, and that password gets 401 for as long as it's their name. They can change it in an open session, or the administrator can rename them again. Refusing the rename would tell the administrator the password.
+None.
 
 ## Rules that must always hold
 1. An account number whose check digit would come out as ten is never accepted, whatever its last digit is.
@@ -12,7 +12,7 @@
 6. Once my session has gone idle, or I've ended it, nobody can use it.
 7. A stored batch's counts are true of its lines. Nothing in it is added, edited or deleted afterward, apart from its sign-off, or which batch replaced it.
 8. If I'm told that an account is wrong, it is, and the digit that I'm told was expected is the one that fits it.
-9. If I'm told that my password was changed, the old one no longer signs me in, and neither does my name.
+9. If I'm told that my password was changed, the old one no longer signs me in. My present name never does, even if I'm renamed to my password, and whoever chose that.
 10. Nobody reads, uploads, corrects or signs off a batch in my name until I've changed my first password. A session that was opened with it never reaches a batch.
 11. A correction never alters, drops, repeats or reorders a line that was accepted, and every difference from the first file shows in the changes.
 12. A batch is replaced once at most, even if clerks act at once, so one upload never leads to two ready batches.
@@ -47,6 +47,7 @@
 - A clerk's name is 1 to 64 lower-case letters, digits, dots, underscores or hyphens. Signing in ignores its case.
 - A batch shows the name that its clerk had when it was stored or signed off, even if the request began to arrive before a rename.
 - The audit log knows a clerk by the name that they were added under.
+- A rename to the clerk's password succeeds, since refusing it would tell the administrator the password. Signing in with it then gets a wrong password's 401, but an open session still takes it.
 - A rename ignores an `idempotency-key`, as adding a clerk does, so repeating one that worked gets 404. A key that a clerk has used stays used after they're renamed.
 - A password has at least 8 characters, and isn't a common one. Nor is it the clerk's present name, in any mix of capitals or with spaces around it. It may be an earlier name.
 - A new password can't be the current one, however its accents are encoded, but may be an older one.

@@ -137,11 +137,9 @@ pub fn find_credentials(id: Str) -> (Text, Text)? {
   (clerk.id, clerk.password_hash)
 }
 
-// The same, for whoever has this name now. A rename can give a clerk the password that they chose
-// as their name, and then it mustn't sign them in.
-pub fn find_credentials_by_name(name: Str, password_is_name: Bool) -> (Text, Text)? {
+// The same, for whoever has this name now.
+pub fn find_credentials_by_name(name: Str) -> (Text, Text)? {
   clerk = try Clerks.whole().any_owner_lookup<Account>("name", name)
-  if password_is_name and not clerk.must_change_password { return none }
   (clerk.id, clerk.password_hash)
 }
 

@@ -29,9 +29,11 @@ fn show_current(clerk: AnyClerk) -> Current {
 // `authenticate` slows down a guesser, so the route needs no limit of its own.
 fn sign_in(_: Anyone<NoLimit>, request: Request) -> Response {
   name = account.text_in(request, "name").lower_ascii()
+
+  // A rename can make a clerk's password their name, which anyone could guess.
   is_name = password.is_name_in(request, name)
   verified = account.authenticate(request, name, account.password_in(request), wanted => {
-    access.find_credentials_by_name(wanted, password_is_name: is_name)
+    if is_name { none } else { access.find_credentials_by_name(wanted) }
   })
 
   session.begin(request, verified, session_rules, http.empty(204))
