@@ -257,3 +257,52 @@ test "neither the route nor the database takes a sign-off by an uploader under a
     expect cy.post("{path}/sign-off", "").text_at("signed_off_by") == "cyril"
   })
 }
+
+// ## Batches that arrive signed off
+
+fn import_batch(
+  id: Int,
+  uploader: Str,
+  signer: Str?,
+  replaces: Int?,
+  rejected_count: Int = 0,
+) -> List<sql.Statement> {
+  verdict: Str = if rejected_count == 0 { "accepted" } else { "malformed" }
+  [
+    """
+      insert into batch (id, file_name, uploaded_by, line_count, rejected_count, replaces, signed_off_by, signed_off_at)
+      values ({id}, 'a.csv', {uploader}, 1, {rejected_count}, {replaces}, {signer},
+        case when {signer is not none} then now() end)
+      """,
+    "insert into batch_line values ({id}, 1, {desk.paying(77)}, {verdict}, '[]')",
+  ]
+}
+
+test "an upgraded database takes a batch that's already signed off only from a clerk with no part in it" {
+  // Batch 2 got in before the upgrade, which it mustn't stop.
+  old_rows: [Sql] = [
+    """
+      do $$ begin
+        insert into clerk_name values ('ann', 'ann'), ('ann.lee', 'ann'), ('bo', 'bo');
+        insert into clerk values ('ann', 'a hash', false, 'ann.lee'), ('bo', 'a hash', false, 'bo');
+        insert into batch (file_name, uploaded_by, line_count, rejected_count, signed_off_by, signed_off_at)
+        values ('a.csv', 'ann', 1, 1, null, null), ('b.csv', 'ann', 1, 0, 'ann.lee', now());
+        insert into batch_line values
+          (1, 1, 'oops', 'malformed', '[]'), (2, 1, '123456782,000000012,5.00', 'accepted', '[]');
+      end $$
+      """,
+  ]
+
+  test_db.run(main.main, Migrations.steps[..23], inserts: old_rows, () => {
+    rule = "new_signer_is_another_clerk"
+    expect breaks(rule, import_batch(900, "ann", "ann.lee", none))
+    expect breaks(
+      rule,
+      import_batch(900, "bo", "ann.lee", 1) + ["update batch set replaced_by = 900 where id = 1"],
+    )
+
+    expect refusal(import_batch(900, "ann", "bo", none)) is none
+    expect test_db.rows("select status from batch order by id")
+      == [["rejected"], ["ready"], ["ready"]]
+  })
+}
