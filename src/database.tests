@@ -306,3 +306,68 @@ test "an upgraded database takes a batch that's already signed off only from a c
       == [["rejected"], ["ready"], ["ready"]]
   })
 }
+
+// Each lists a history's batches in the order they're written. The first upload is 0.
+const write_orders: List<List<Int>> = [
+  [0],
+  [0, 1],
+  [1, 0],
+  [0, 1, 2],
+  [0, 2, 1],
+  [1, 0, 2],
+  [1, 2, 0],
+  [2, 0, 1],
+  [2, 1, 0],
+]
+
+// Writes a history whose ids begin at `first`, and whose last batch is signed off.
+fn import_history(
+  first: Int,
+  uploaders: [Str],
+  signer: Str,
+  order: [Int],
+  arrives_signed: Bool,
+) -> List<sql.Statement> {
+  var statements = List<sql.Statement>()
+  for at in order {
+    (id, uploader) = (first + at, uploaders[at])
+    replaces: Int? = if at == 0 { none } else { id - 1 }
+    if at < order.size - 1 {
+      statements += import_batch(id, uploader, none, replaces, rejected_count: 1)
+    } else if arrives_signed {
+      statements += import_batch(id, uploader, signer, replaces)
+    } else {
+      statements += import_batch(id, uploader, none, replaces) + [sign_off_as(signer)]
+    }
+  }
+
+  for id in first..first + order.size - 1 {
+    statements.push("update batch set replaced_by = {id + 1} where id = {id}")
+  }
+
+  statements
+}
+
+test "a history is taken just when its signer had no part in it, however it's written" {
+  set_time_limit(5m)
+  arrives_signed = each(true, false)
+  with_server(() => {
+    uploaders: [Str] = ["ann", "bo.lee", "cy"]
+    for name in ["ann", "bo", "cy", "di"] {
+      _ = desk.add_clerk(name)
+      expect refusal(rename(name, "{name}.lee")) is none
+    }
+
+    var first = 0
+    for order in write_orders {
+      for place, clerk in ["ann", "bo", "cy", "di"] {
+        for signer in ["{clerk}", "{clerk}.lee"] {
+          first += 10
+          why = refusal(import_history(first, uploaders, signer, order, arrives_signed))
+          had_part = place < order.size
+          expect if had_part { why?.contains("sign") == true } else { why is none }
+        }
+      }
+    }
+  })
+}
