@@ -245,5 +245,24 @@ pub Migrations is db.Schema {
     ).block_rollback(),
     db_rules.on_update("digest_is_final", "batch_digest", "false"),
     db_rules.on_delete("digest_is_kept", "batch_digest", "false"),
+
+    // `signer_is_another_clerk` again, for a batch that's inserted already signed off. It's checked
+    // at the commit, when all that led to the batch is there. `db_rules.always` would cover both,
+    // but would stop the upgrade of a database that already has such a batch.
+    db_rules.on_insert(
+      "new_signer_is_another_clerk",
+      "batch",
+      """
+        not exists (
+          with recursive led_here as (
+            select new.replaces, new.uploaded_by
+            union all
+            select batch.replaces, batch.uploaded_by from batch join led_here on batch.id = led_here.replaces)
+          select from led_here
+            join clerk_name uploader on uploader.name = led_here.uploaded_by
+            join clerk_name signer on signer.clerk_id = uploader.clerk_id
+          where signer.name = new.signed_off_by)
+        """,
+    ),
   ]
 }
