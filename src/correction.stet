@@ -82,7 +82,7 @@ pub fn first_reused_number(lines: [Traced], file: [Str], earlier: [Traced]) -> I
   // If there's none, a file that was written from that batch's sheet reaches the lines it meant.
   claim if result is none {
     every at, meant in earlier {
-      if meant.verdict is not :accepted and any entry in file { names(entry, at + 1) } {
+      if meant.verdict is not :accepted and any entry in file { has_number(entry, at + 1) } {
         at >= lines.size or lines[at].first_number == meant.first_number
       }
     }
@@ -153,7 +153,7 @@ pub spec fn is_in_order(lines: [Traced]) -> Bool {
   }
 }
 
-spec fn names(entry: Str, number: Int) -> Bool {
+spec fn has_number(entry: Str, number: Int) -> Bool {
   parse(entry) is some((named, _)) and named == number
 }
 
