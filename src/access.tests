@@ -17,7 +17,7 @@ fn set_up_pair(name: Str) -> Customer {
   // The batch that's left repeats no other, so that it can be signed off too.
   amount = 2 * name.bytes.sum(byte => Int(byte))
   _ = new_batch(uploader, paying(amount))
-  _ = signer.post("{new_batch(uploader, paying(amount + 1))}/sign-off", "")
+  _ = desk.sign_off(signer, new_batch(uploader, paying(amount + 1)))
   _ = signer.get("/batches?after={signer.get("/batches?limit=1").text_at("next")}")
 
   (signed_out, left_open) = (desk.signed_in(name), desk.signed_in(name))

@@ -3,12 +3,10 @@ import tasks
 import server/db
 import server/scenarios { Reply, TestClient, anonymous }
 import server/test_db
-import ./desk { administrator, good_line, new_batch, new_clerk, signed_in, with_server }
+import ./desk { administrator, good_line, new_batch, new_clerk, sign_off, signed_in, with_server }
 
 with scenarios
 with Keys, keys.KeyChecks = desk.server_keys()
-
-fn try_sign_off(client: TestClient, path: Str) -> Reply { client.post("{path}/sign-off", "") }
 
 fn status_of(client: TestClient, path: Str) -> Text { client.get(path).text_at("batch.status") }
 
@@ -18,11 +16,11 @@ test "a second clerk marks an accepted batch ready, and no other" {
     (path, other) = (new_batch(ann, good_line), new_batch(ann, good_line))
     expect status_of(ann, path) == "accepted"
 
-    reply = try_sign_off(bo, path)
+    reply = sign_off(bo, path)
     expect reply.status() == 200 and reply.text_at("signed_off_by") == "bo"
     expect status_of(ann, path) == "ready" and status_of(ann, other) == "accepted"
-    expect try_sign_off(bo, path).text_at("code") == "already_ready"
-    expect try_sign_off(bo, "/batches/999").status() == 404
+    expect sign_off(bo, path).text_at("code") == "already_ready"
+    expect sign_off(bo, "/batches/999").status() == 404
   })
 }
 
@@ -32,12 +30,12 @@ test "the uploader can't sign off from any session, and nor can someone who isn'
     path = new_batch(ann, good_line)
     shouting = scenarios.as_user("ANN").with_login(desk.try_sign_in("ANN", desk.password_of("ann")))
     for client in [ann, signed_in("ann"), shouting] {
-      reply = try_sign_off(client, path)
+      reply = sign_off(client, path)
       expect reply.status() == 403 and reply.text_at("code") == "own_batch"
     }
 
-    expect try_sign_off(administrator(), path).status() == 403
-    expect try_sign_off(anonymous(), path).status() == 401
+    expect sign_off(administrator(), path).status() == 403
+    expect sign_off(anonymous(), path).status() == 401
     expect status_of(ann, path) == "accepted"
   })
 }
@@ -47,7 +45,7 @@ test "a batch with one rejected line can't be signed off" {
     (ann, bo) = (new_clerk("ann"), new_clerk("bo"))
     for line in ["123456789,000000012,5.00", "000000050,000000012,5.00", "a malformed line"] {
       path = new_batch(ann, "{good_line}\n{line}")
-      reply = try_sign_off(bo, path)
+      reply = sign_off(bo, path)
       expect reply.status() == 409 and reply.text_at("code") == "has_rejected_lines"
       expect status_of(bo, path) == "rejected"
     }
@@ -58,7 +56,7 @@ test "when the uploader and two others sign off at once, one of the others gets 
   with_server(() => {
     clerks = [new_clerk("ann"), new_clerk("bo"), new_clerk("cy")]
     path = new_batch(clerks[0], good_line)
-    statuses = tasks.map_index(3, i => try_sign_off(clerks[i], path).status())
+    statuses = tasks.map_index(3, i => sign_off(clerks[i], path).status())
     expect statuses[0] is 403 | 409 and statuses[1..].sorted() == [200, 409]
 
     winner = if statuses[1] == 200 { "bo" } else { "cy" }

@@ -104,7 +104,7 @@ test "batches are listed newest first, a page at a time, and by status" {
   with_server(() => {
     (ann, bo) = (new_clerk("ann"), new_clerk("bo"))
     paths = [good_line, "a malformed line", good_line].map(file => new_batch(ann, file))
-    expect bo.post("{paths[0]}/sign-off", "").status() == 200
+    expect desk.sign_off(bo, paths[0]).status() == 200
 
     first = bo.get("/batches?limit=2")
     expect first.int_at("items.0.id") == 3 and first.int_at("items.1.id") == 2

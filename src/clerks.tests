@@ -87,7 +87,7 @@ test "no reply to anyone else depends on the password that a clerk chose" {
     }
 
     expect add_clerk("ann").status() == 409
-    expect bo.post("{path}/sign-off", "").status() == 200
+    expect desk.sign_off(bo, path).status() == 200
     expect desk.correct(bo, desk.new_batch(bo, "oops"), "1,{desk.good_line}").status() == 201
   })
 }

@@ -9,7 +9,7 @@ import server/scenarios { Reply, TestClient, anonymous, kill, start }
 import server/test_db
 import ./desk {
   administrator, correct, corrected, good_line, is_refused, new_batch, new_clerk, post_form,
-  with_server,
+  sign_off, with_server,
 }
 import ./batch_file
 import ./database
@@ -131,16 +131,14 @@ test "nobody who had a part in a batch can sign it off, and a replaced batch is 
     c = corrected(cy, b, second_correction, confirmed)
     expect listed(di, "accepted") == [c]
 
-    for clerk in [ann, bo, cy] {
-      expect is_refused(clerk.post("{c}/sign-off", ""), 403, "own_batch")
-    }
+    for clerk in [ann, bo, cy] { expect is_refused(sign_off(clerk, c), 403, "own_batch") }
 
     for path in [a, b] {
-      expect is_refused(di.post("{path}/sign-off", ""), 409, "has_rejected_lines")
+      expect is_refused(sign_off(di, path), 409, "has_rejected_lines")
     }
 
     expect is_refused(correct(di, c, "1,drop"), 409, "not_rejected")
-    expect di.post("{c}/sign-off", "").status() == 200 and listed(di, "ready") == [c]
+    expect sign_off(di, c).status() == 200 and listed(di, "ready") == [c]
     expect is_refused(correct(di, c, "1,drop"), 409, "not_rejected")
   })
 }
@@ -151,8 +149,8 @@ test "the first uploader can't sign off after ten corrections by someone else" {
     var path = new_batch(ann, "oops")
     for _ in 0..9 { path = corrected(bo, path, "1,oops") }
     path = corrected(bo, path, "1,{good_line}")
-    expect is_refused(ann.post("{path}/sign-off", ""), 403, "own_batch")
-    expect new_clerk("cy").post("{path}/sign-off", "").status() == 200
+    expect is_refused(sign_off(ann, path), 403, "own_batch")
+    expect sign_off(new_clerk("cy"), path).status() == 200
   })
 }
 
@@ -311,14 +309,14 @@ test "a digit that was expected of a later text than the first is noticed, and h
 
     bo = new_clerk("bo")
     for query in ["", "?digits_confirmed=true"] {
-      expect is_refused(ann.post("{path}/sign-off{query}", ""), 403, "own_batch")
-      expect is_refused(bo.post("{second}/sign-off{query}", ""), 409, "has_rejected_lines")
+      expect is_refused(sign_off(ann, path, query), 403, "own_batch")
+      expect is_refused(sign_off(bo, second, query), 409, "has_rejected_lines")
     }
 
-    expect is_refused(bo.post("{path}/sign-off", ""), 409, "confirm_digits")
+    expect is_refused(sign_off(bo, path), 409, "confirm_digits")
     expect listed(bo, "accepted") == [path]
-    expect bo.post("{path}/sign-off?digits_confirmed=true", "").status() == 200
-    expect is_refused(bo.post("{path}/sign-off", ""), 409, "already_ready")
+    expect sign_off(bo, path, "?digits_confirmed=true").status() == 200
+    expect is_refused(sign_off(bo, path), 409, "already_ready")
   })
 }
 
@@ -338,12 +336,12 @@ test "an expected digit that's written in on another line has to be confirmed" {
       first = new_batch(ann, "from,to,amount\n213456782,000000012,9.50")
       path = corrected(ann, first, "1,213456783,000000012,9.50\n2,drop")
       expect marks(bo, path) == [true, false]
-      expect is_refused(bo.post("{path}/sign-off", ""), 409, "confirm_digits")
+      expect is_refused(sign_off(bo, path), 409, "confirm_digits")
 
-      var reply = bo.post("{path}/sign-off?digits_confirmed=true", "")
+      var reply = sign_off(bo, path, "?digits_confirmed=true")
       if is_repeat {
         expect is_refused(reply, 409, "confirm_repeat")
-        reply = bo.post("{path}/sign-off?digits_confirmed=true&repeat_confirmed=true", "")
+        reply = sign_off(bo, path, "?digits_confirmed=true&repeat_confirmed=true")
       }
 
       expect reply.status() == 200
@@ -359,7 +357,7 @@ test "an expected digit counts in the other field, but not on a line that's unch
 
     first = new_batch(ann, "213456783,000000012,3.00\n213456782,000000012,4.00")
     path = corrected(ann, first, "2,123456782,000000012,4.00")
-    expect marks(bo, path) == [false] and bo.post("{path}/sign-off", "").status() == 200
+    expect marks(bo, path) == [false] and sign_off(bo, path).status() == 200
   })
 }
 
@@ -372,21 +370,21 @@ test "only true confirms digits, and a refusal doesn't use up the signer's key" 
     // A later correction to another line doesn't hide it.
     path = corrected(ann, second, "2,{good_line}", confirmed)
     for query in desk.unconfirming("digits_confirmed") {
-      expect is_refused(bo.post("{path}/sign-off?{query}", ""), 409, "confirm_digits")
+      expect is_refused(sign_off(bo, path, query), 409, "confirm_digits")
     }
 
-    expect bo.post("{path}/sign-off?digits_confirmed=true", "").status() == 200
+    expect sign_off(bo, path, "?digits_confirmed=true").status() == 200
   })
 }
 
 test "the parameter changes nothing if no digit was written in" {
   with_server(() => {
     (ann, bo) = (new_clerk("ann"), new_clerk("bo"))
-    for at, query in desk.unconfirming("digits_confirmed") + ["digits_confirmed=true"] {
+    for at, query in desk.unconfirming("digits_confirmed") + ["?digits_confirmed=true"] {
       swapped = new_batch(ann, "213456782,000000012,5.00")
       mended = corrected(ann, swapped, "1,{desk.paying(100 + at)}")
       for path in [mended, new_batch(ann, desk.paying(200 + at))] {
-        expect bo.post("{path}/sign-off?{query}", "").status() == 200
+        expect sign_off(bo, path, query).status() == 200
       }
     }
   })

@@ -3,7 +3,7 @@
 import json { Json }
 import keys
 import server/scenarios { TestClient }
-import ./desk { is_refused, new_clerk, with_server }
+import ./desk { is_refused, new_clerk, sign_off, with_server }
 
 with scenarios
 with Keys, keys.KeyChecks = desk.server_keys()
@@ -171,11 +171,11 @@ test "batches, changes and sign-offs agree with a plain model" (file: File, roun
     for (shown, as_it_was) in batches { expect_shown(signer, shown, as_it_was) }
 
     for who in took_part {
-      reply = clerks[Int(who)].post("{path}/sign-off?digits_confirmed=true", "")
+      reply = sign_off(clerks[Int(who)], path, "?digits_confirmed=true")
       expect is_refused(reply, 403, "own_batch")
     }
 
-    reply = signer.post("{path}/sign-off", "")
+    reply = sign_off(signer, path)
     if entries(lives).any(entry => entry.digit_written_in) {
       expect is_refused(reply, 409, "confirm_digits")
     } else {

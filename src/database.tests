@@ -5,7 +5,7 @@ import tasks
 import server/scenarios
 import server/test_db
 import ./main
-import ./desk { good_line, new_batch, new_clerk, with_server }
+import ./desk { good_line, new_batch, new_clerk, sign_off, with_server }
 
 with scenarios
 with Keys, keys.KeyChecks = desk.server_keys()
@@ -89,7 +89,7 @@ test "no line can be added to a batch, before its sign-off or after" {
   with_server(() => {
     (ann, bo) = (new_clerk("ann"), new_clerk("bo"))
     path = new_batch(ann, good_line)
-    if each(false, true) { expect bo.post("{path}/sign-off", "").status() == 200 }
+    if each(false, true) { expect sign_off(bo, path).status() == 200 }
 
     for verdict in ["accepted", "malformed"] {
       expect breaks("line_is_counted", [add_line(0, verdict)])
@@ -114,9 +114,9 @@ test "a batch that was miscounted before these rules came can't be signed off" {
 
   test_db.run(main.main, earlier_steps, inserts: old_rows, () => {
     bo = new_clerk("bo")
-    expect bo.post("/batches/1/sign-off", "").status() == 500
+    expect sign_off(bo, "/batches/1").status() == 500
     expect bo.get("/batches/1").text_at("batch.status") != "ready"
-    expect bo.post("/batches/2/sign-off", "").status() == 200
+    expect sign_off(bo, "/batches/2").status() == 200
   })
 }
 
@@ -125,7 +125,7 @@ test "clerks who upload and sign off at once all succeed" {
     clerks = [new_clerk("ann"), new_clerk("bo"), new_clerk("cy"), new_clerk("di")]
     paths = tasks.map_index(4, i => {
       path = new_batch(clerks[i], "{good_line}\n".repeat(i + 1))
-      expect clerks[(i + 1) % 4].post("{path}/sign-off", "").status() == 200
+      expect sign_off(clerks[(i + 1) % 4], path).status() == 200
       path
     })
 
@@ -139,7 +139,7 @@ test "clerks who upload and sign off at once all succeed" {
 test "a program with a temporary table named batch can't add a line to a ready batch" {
   with_server(() => {
     (ann, bo) = (new_clerk("ann"), new_clerk("bo"))
-    expect bo.post("{new_batch(ann, good_line)}/sign-off", "").status() == 200
+    expect sign_off(bo, new_batch(ann, good_line)).status() == 200
     expect breaks("line_is_counted", [
       "create temporary table batch (id bigint, line_count bigint)",
       add_line(2, "bad_check_digit"),
@@ -177,7 +177,7 @@ test "a ready batch that another program wrote counts as repeated, and can't be 
     expect breaks("digest_is_final", ["update batch_digest set digest = ''"])
     expect breaks("digest_is_kept", ["delete from batch_digest"])
     path = new_batch(ann, "{desk.paying(1)}\n{desk.paying(2)}")
-    expect desk.batch_repeated(bo.post("{path}/sign-off", "")) == "/batches/900"
+    expect desk.batch_repeated(sign_off(bo, path)) == "/batches/900"
   })
 }
 
@@ -250,11 +250,11 @@ test "neither the route nor the database takes a sign-off by an uploader under a
     expect refusal(rename("ann", "ann.lee") + rename("bo", "rob") + rename("cy", "cyril")) is none
 
     for (client, name) in [(ann, "ann.lee"), (bo, "rob")] {
-      expect desk.is_refused(client.post("{path}/sign-off", ""), 403, "own_batch")
+      expect desk.is_refused(sign_off(client, path), 403, "own_batch")
       expect breaks("signer_is_another_clerk", [sign_off_as(name)])
     }
 
-    expect cy.post("{path}/sign-off", "").text_at("signed_off_by") == "cyril"
+    expect sign_off(cy, path).text_at("signed_off_by") == "cyril"
   })
 }
 

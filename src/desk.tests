@@ -92,6 +92,7 @@ fn path_of(reply: Reply) -> Text { "/batches/{reply.int_at("batch.id")}" }
 // Uploads a file, and returns the new batch's path.
 pub fn new_batch(client: TestClient, file: [u8]) -> Text { path_of(upload(client, file)) }
 
+// Here and below, a query begins with its `?`.
 pub fn correct(client: TestClient, path: Str, file: [u8], query: Str = "") -> Reply {
   name = "{client.name}'s corrections.csv"
   post_form(client, [:file("file", name, "text/csv", file)], "{path}/corrections{query}")
@@ -102,6 +103,11 @@ pub fn corrected(client: TestClient, path: Str, file: [u8], query: Str = "") -> 
   path_of(correct(client, path, file, query))
 }
 
+// The route ignores a body, but a request needs one in order to arrive slowly.
+pub fn sign_off(client: TestClient, path: Str, query: Str = "", body: Str = "") -> Reply {
+  client.post("{path}/sign-off{query}", body)
+}
+
 pub fn is_refused(reply: Reply, status: Int, code: Str) -> Bool {
   reply.status() == status and reply.text_at("code") == code
 }
@@ -109,15 +115,16 @@ pub fn is_refused(reply: Reply, status: Int, code: Str) -> Bool {
 // Returns queries that come close to setting this parameter to true.
 pub fn unconfirming(name: Str) -> List<Text> {
   [
-    "{name}=false",
-    "{name}=",
-    "{name}",
-    "{name}=1",
-    "{name}=TRUE",
-    "{name}=%ff",
-    "{name}=false&{name}=true",
-    "{name}=true&{name}=false",
-    "another=true",
+    "?{name}=false",
+    "?{name}=",
+    "?{name}",
+    "?{name}=1",
+    "?{name}=TRUE",
+    "?{name}=%ff",
+    "?{name}=false&{name}=true",
+    "?{name}=true&{name}=false",
+    "?another=true",
+    "?",
   ]
 }
 

@@ -64,9 +64,9 @@ test "only true confirms the numbers, and every other refusal comes first" {
     ann = new_clerk("ann")
     first = new_batch(ann, "a\nb\n{"c".repeat(3 << 20)}")
     path = corrected(ann, first, "1,drop")
-    others: List<Text> = ["digits_confirmed=true", "repeat_confirmed=true"]
+    others: List<Text> = ["?digits_confirmed=true", "?repeat_confirmed=true"]
     for query in desk.unconfirming("numbers_confirmed") + others {
-      expect position_to_confirm(correct(ann, path, "1,x", "?{query}")) == 1
+      expect position_to_confirm(correct(ann, path, "1,x", query)) == 1
     }
 
     expect is_refused(correct(ann, first, "1,x"), 409, "already_replaced")

@@ -6,7 +6,7 @@ import server/scenarios { Reply, TestClient, kill, start, wait }
 import server/test_db
 import ./desk {
   administrator, credentials, first_password_of, good_line, is_signed_in, new_batch, new_clerk,
-  newcomer, password_of, request_change, signed_in_with, try_sign_in, with_server,
+  newcomer, password_of, request_change, sign_off, signed_in_with, try_sign_in, with_server,
 }
 
 with scenarios
@@ -26,7 +26,7 @@ fn try_batch_routes(client: TestClient, path: Str) -> List<Reply> {
     client.get(path),
     client.get("{path}/rejected.csv"),
     client.get("{path}/changes"),
-    client.post("{path}/sign-off", ""),
+    sign_off(client, path),
     desk.upload(client, good_line),
     desk.correct(client, path, "1,{good_line}"),
   ]
@@ -71,7 +71,7 @@ test "a new clerk reaches batches only once her password is her own" {
     expect rosalind.get("/session").body
       == `{"name":"rosalind.achebe","must_change_password":false}`
     expect desk.upload(rosalind.with_header("idempotency-key", "k1"), line).status() == 201
-    signed = rosalind.post("{path}/sign-off", "")
+    signed = sign_off(rosalind, path)
     expect signed.status() == 200
     expect signed.text_at("status") == "ready" and signed.text_at("signed_off_by") == name
 
@@ -123,7 +123,7 @@ test "a clerk who's signed in during the upgrade changes their password once, an
   with_server(() => {
     (path, bo) = (new_batch(new_clerk("ann"), good_line), new_clerk("bo"))
     keyed = bo.with_header("idempotency-key", "monday")
-    expect keyed.post("{path}/sign-off", "").status() == 200
+    expect sign_off(keyed, path).status() == 200
     before = bo.get(path).body
 
     kill()
@@ -135,7 +135,7 @@ test "a clerk who's signed in during the upgrade changes their password once, an
     ])
     start([])
     expect must_change(bo) and try_batch_routes(bo, path).all(is_told_to_change)
-    expect is_told_to_change(keyed.post("{path}/sign-off", ""))
+    expect is_told_to_change(sign_off(keyed, path))
 
     expect request_change(bo, password_of("bo"), "a new password").status() == 204
     later = signed_in_with("bo", "a new password")
@@ -176,7 +176,7 @@ test "requests that overlap the change don't reach a batch, however they fall" {
       },
       () => tasks.map_index(60, i => {
         wait(5ms * i)
-        [desk.upload(slow, good_line), slow.post("{path}/sign-off", "padding"), other.get(path)]
+        [desk.upload(slow, good_line), sign_off(slow, path, body: "padding"), other.get(path)]
       }),
     )
 
@@ -197,7 +197,7 @@ test "a first password's session doesn't reach a batch, whatever fails during th
     (changed, during) = simulate(
       () => tasks.all(
         () => change_first(bo),
-        () => [other.get(path), other.post("{path}/sign-off", ""), other.get(path)],
+        () => [other.get(path), sign_off(other, path), other.get(path)],
       )
     )
 

@@ -6,7 +6,7 @@ import server/scenarios { Reply, TestClient, anonymous, kill, start, wait }
 import server/test_db
 import ./desk {
   add_clerk, administrator, corrected, credentials, first_password_of, good_line, is_refused,
-  is_signed_in, new_batch, new_clerk, password_of, rename, request_change, signed_in_with,
+  is_signed_in, new_batch, new_clerk, password_of, rename, request_change, sign_off, signed_in_with,
   try_sign_in, with_server,
 }
 import ./database
@@ -51,7 +51,7 @@ test "a batch shows the name that its clerk had then, and she can have an earlie
 
     first = new_batch(ann, "oops")
     second = corrected(ann, first, "1,123456782,000000012,1.00")
-    signed = ann.post("{b}/sign-off", "")
+    signed = sign_off(ann, b)
     expect signed.status() == 200
     expect signed.text_at("uploaded_by") == "bo" and signed.text_at("signed_off_by") == "ann.lee"
     expect [a, first, second].map(path => bo.get(path).text_at("batch.uploaded_by"))
@@ -109,7 +109,7 @@ test "a clerk who still has her first password can be renamed, and still has to 
     expect is_refused(di.get(a), 403, "must_change_password")
     expect request_change(di, first, password_of("di")).status() == 204
 
-    signed = desk.signed_in("di").post("{a}/sign-off", "")
+    signed = sign_off(desk.signed_in("di"), a)
     expect signed.text_at("uploaded_by") == "ann" and signed.text_at("signed_off_by") == "di"
   })
 }
@@ -250,7 +250,7 @@ test "requests that are still arriving during a rename go by the new name" {
     slow = ann.with_slow_body(1.5s)
     paths = [b, "/batches/2"]  // The second is the one that she's about to upload.
     (signings, (uploaded, _)) = tasks.all(
-      () => tasks.map_index(2, i => slow.post("{paths[i]}/sign-off", "padding")),
+      () => tasks.map_index(2, i => sign_off(slow, paths[i], body: "padding")),
       () => tasks.all(
         () => desk.upload(ann.with_slow_body(500ms), good_line),
         () => {
@@ -317,6 +317,6 @@ test "a clerk who was signed in before the upgrade is renamed, and that outlasts
     expect name_of(ann) == "ann.lee"
     expect ann.get("/batches/1").text_at("batch.uploaded_by") == "ann"
     expect is_taken(add_clerk("ann"))
-    expect is_refused(ann.post("/batches/1/sign-off", ""), 403, "own_batch")
+    expect is_refused(sign_off(ann, "/batches/1"), 403, "own_batch")
   })
 }

@@ -2,7 +2,7 @@
 // knows a clerk by their number, and uses none of the server's code.
 import keys
 import server/scenarios
-import ./desk { is_refused, new_clerk, with_server }
+import ./desk { is_refused, new_clerk, sign_off, with_server }
 
 with scenarios
 with Keys, keys.KeyChecks = desk.server_keys()
@@ -61,7 +61,7 @@ test "renames, and the names on batches, agree with a plain model" (steps: Steps
         :sign_off(who) => {
           edit newest = uploads[uploads.size - 1]
           if not newest.is_good or newest.signer is not none { continue }
-          reply = clerks[who].post("{newest.path}/sign-off", "")
+          reply = sign_off(clerks[who], newest.path)
           if newest.took_part.has(who) {
             expect is_refused(reply, 403, "own_batch")
           } else {

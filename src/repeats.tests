@@ -4,7 +4,7 @@ import sql
 import tasks
 import server/scenarios { Reply, TestClient }
 import server/test_db
-import ./desk { corrected, is_refused, new_batch, new_clerk, with_server }
+import ./desk { corrected, is_refused, new_batch, new_clerk, sign_off, with_server }
 import ./database
 import ./main
 
@@ -12,10 +12,6 @@ with scenarios
 with Keys, keys.KeyChecks = desk.server_keys()
 
 const line: Str = "123456782,000000012,125.00"
-
-fn sign_off(client: TestClient, path: Str, query: Str = "") -> Reply {
-  client.post("{path}/sign-off?{query}", "")
-}
 
 test "a batch that repeats a ready one is signed off only if that's confirmed" {
   with_server(() => {
@@ -25,16 +21,16 @@ test "a batch that repeats a ready one is signed off only if that's confirmed" {
     b = "/batches/{again.int_at("batch.id")}"
     expect again.status() == 201 and sign_off(bo, a).status() == 200
 
-    for query in ["", "repeat_confirmed=yes", "digits_confirmed=true"] {
+    for query in ["", "?repeat_confirmed=yes", "?digits_confirmed=true"] {
       expect desk.batch_repeated(sign_off(bo, b, query)) == a
       expect bo.get(b).text_at("batch.status") == "accepted"
     }
 
-    for query in ["", "repeat_confirmed=true"] {
+    for query in ["", "?repeat_confirmed=true"] {
       expect is_refused(sign_off(ann, b, query), 403, "own_batch")
     }
 
-    expect sign_off(bo, b, "repeat_confirmed=true").status() == 200
+    expect sign_off(bo, b, "?repeat_confirmed=true").status() == 200
     expect is_refused(sign_off(bo, b), 409, "already_ready")
     expect sign_off(bo, new_batch(ann, "123456782,000000012,125.01")).status() == 200
   })
@@ -78,11 +74,11 @@ test "only true confirms a repeat, and a refusal doesn't use up the signer's key
     (a, b) = (new_batch(ann, line), new_batch(ann, line))
     keyed = bo.with_header("idempotency-key", "monday")
     expect sign_off(bo, a).status() == 200
-    for query in desk.unconfirming("repeat_confirmed") + ["numbers_confirmed=true"] {
+    for query in desk.unconfirming("repeat_confirmed") + ["?numbers_confirmed=true"] {
       expect desk.batch_repeated(sign_off(keyed, b, query)) == a
     }
 
-    expect sign_off(keyed, b, "repeat_confirmed=true").status() == 200
+    expect sign_off(keyed, b, "?repeat_confirmed=true").status() == 200
   })
 }
 
@@ -92,7 +88,7 @@ test "digits are confirmed before a repeat, and neither's parameter affects the 
     (swapped, written_in) = ("213456782,000000012,9.50", "1,213456783,000000012,9.50")
     a = corrected(ann, new_batch(ann, swapped), written_in)
     b = corrected(ann, new_batch(ann, swapped), written_in)
-    expect sign_off(bo, a, "digits_confirmed=true&repeat_confirmed=%ff").status() == 200
+    expect sign_off(bo, a, "?digits_confirmed=true&repeat_confirmed=%ff").status() == 200
 
     for query in desk.unconfirming("digits_confirmed") {
       expect is_refused(sign_off(bo, b, query), 409, "confirm_digits")
@@ -103,7 +99,7 @@ test "digits are confirmed before a repeat, and neither's parameter affects the 
       expect desk.batch_repeated(sign_off(bo, b, "{query}&digits_confirmed=true")) == a
     }
 
-    expect sign_off(bo, b, "digits_confirmed=true&repeat_confirmed=true").status() == 200
+    expect sign_off(bo, b, "?digits_confirmed=true&repeat_confirmed=true").status() == 200
   })
 }
 

@@ -3,7 +3,7 @@
 import keys
 import tasks
 import server/scenarios { TestClient }
-import ./desk { new_batch, new_clerk, with_server }
+import ./desk { new_batch, new_clerk, sign_off, with_server }
 
 with scenarios
 with Keys, keys.KeyChecks = desk.server_keys()
@@ -41,7 +41,7 @@ test "payments are ready twice just if a signer confirms it" (batches: Batches) 
       replies = tasks.map_index(batches.size, at => {
         if batches[at].round != round { return none }
         query: Str = if batches[at].is_confirmed { "?repeat_confirmed=true" } else { "" }
-        some(signers[at % 2].post("{paths[at]}/sign-off{query}", ""))
+        some(sign_off(signers[at % 2], paths[at], query))
       })
 
       // Whoever didn't confirm has to have been first, so they're counted before those who did.

@@ -4,7 +4,7 @@ import tasks
 import server/scenarios { TestClient, anonymous, kill, start, wait }
 import server/test_db
 import ./desk {
-  good_line, administrator, is_signed_in, new_clerk, signed_in, try_sign_in, with_server,
+  administrator, good_line, is_signed_in, new_clerk, sign_off, signed_in, try_sign_in, with_server,
 }
 
 with scenarios
@@ -164,7 +164,7 @@ fn try_everything(client: TestClient, path: Str) -> List<Int> {
     client.get("{path}/changes").status(),
     desk.upload(client, "oops").status(),
     desk.correct(client, "/batches/2", "1,{good_line}").status(),  // That's the upload above.
-    client.post("{path}/sign-off", "").status(),
+    sign_off(client, path).status(),
     end_others_from(client),
     client.put("/password", password_change).status(),
     client.delete("/session").status(),
@@ -207,10 +207,10 @@ test "a session that's over can't get an earlier reply by repeating its key" {
   with_server(() => {
     (ann, path) = (new_clerk("ann"), desk.new_batch(new_clerk("bo"), good_line))
     keyed = ann.with_header("idempotency-key", "monday")
-    for _ in 0..2 { expect keyed.post("{path}/sign-off", "").status() == 200 }
+    for _ in 0..2 { expect sign_off(keyed, path).status() == 200 }
 
     end_session(ann, ending)
-    expect keyed.post("{path}/sign-off", "").status() == 401
+    expect sign_off(keyed, path).status() == 401
   })
 }
 
@@ -237,7 +237,7 @@ test "a sign-off that arrives just after a change of password is refused" {
     (stolen, ann) = (new_clerk("ann"), signed_in("ann"))
     path = desk.new_batch(new_clerk("bo"), good_line)
     _ = tasks.map_index(2, i => if i == 0 {
-      expect stolen.with_slow_body(1s).post("{path}/sign-off", "padding").status() == 401
+      expect sign_off(stolen.with_slow_body(1s), path, body: "padding").status() == 401
     } else {
       wait(200ms)
       expect ann.put("/password", password_change).status() == 204
@@ -253,7 +253,7 @@ fn try_write(client: TestClient, write: Write, path: Str, password: Str) -> Int 
   match write {
     :upload => desk.upload(client, good_line).status()
     :correct => desk.correct(client, path, "1,{good_line}").status()
-    :sign_off => client.post("{path}/sign-off", "padding").status()
+    :sign_off => sign_off(client, path, body: "padding").status()
     :end_others => end_others_from(client, password)
     :change_password => {
       change = json.object().put("old_password", password).put("new_password", "yet another one")
