@@ -3,12 +3,12 @@ import tasks
 import server/db
 import server/scenarios { Reply, TestClient, anonymous }
 import server/test_db
-import ./desk { administrator, good_line, new_batch, new_clerk, sign_off, signed_in, with_server }
+import ./desk {
+  administrator, good_line, new_batch, new_clerk, sign_off, signed_in, status_of, with_server,
+}
 
 with scenarios
 with Keys, keys.KeyChecks = desk.server_keys()
-
-fn status_of(client: TestClient, path: Str) -> Text { client.get(path).text_at("batch.status") }
 
 test "a second clerk marks an accepted batch ready, and no other" {
   with_server(() => {

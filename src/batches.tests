@@ -1,12 +1,13 @@
 import keys
 import server/scenarios { anonymous }
 import server/test_db
-import ./desk { administrator, good_line, new_batch, new_clerk, post_form, with_server }
+import ./desk {
+  administrator, good_line, new_batch, new_clerk, path_of, post_form, stored_batch_count,
+  with_server,
+}
 
 with scenarios
 with Keys, keys.KeyChecks = desk.server_keys()
-
-fn stored_batch_count() -> Int { test_db.rows("select id from batch").size }
 
 test "an upload gets a verdict for each line, and another clerk sees the same" {
   with_server(() => {
@@ -25,7 +26,7 @@ test "an upload gets a verdict for each line, and another clerk sees the same" {
     expect reply.json_at("lines.1.problems.1") == `{"field":"to","reason":"remainder_ten"}`
     expect reply.text_at("lines.2.verdict") == "malformed"
 
-    expect new_clerk("bo").get("/batches/{reply.int_at("batch.id")}").body == reply.body
+    expect new_clerk("bo").get(path_of(reply)).body == reply.body
   })
 }
 

@@ -8,8 +8,8 @@ import tasks
 import server/scenarios { Reply, TestClient, anonymous, kill, start }
 import server/test_db
 import ./desk {
-  administrator, correct, corrected, good_line, is_refused, new_batch, new_clerk, post_form,
-  sign_off, with_server,
+  administrator, correct, corrected, good_line, is_refused, line_texts, new_batch, new_clerk,
+  path_of, post_form, sign_off, status_of, stored_batch_count, with_server,
 }
 import ./batch_file
 import ./database
@@ -34,12 +34,6 @@ const confirmed: Str = "?numbers_confirmed=true"
 
 const no_changes: Str = `{"changes":[]}`
 
-fn stored_batch_count() -> Int { test_db.rows("select id from batch").size }
-
-fn texts(reply: Reply) -> List<Text> {
-  List.filled_by(reply.int_at("lines.size"), at => reply.text_at("lines.{at}.text"))
-}
-
 fn sheet_numbers(client: TestClient, path: Str) -> List<Text> {
   csv.rows(client.get("{path}/rejected.csv").body, ',')[1..].map(row => row[0])
 }
@@ -57,7 +51,7 @@ test "a correction makes a new batch, and the old one is kept as replaced" {
     expect not before.contains("replace")
 
     reply = correct(bo, a, first_correction)
-    b = "/batches/{reply.int_at("batch.id")}"
+    b = path_of(reply)
     expect reply.status() == 201 and ann.get(b).body == reply.body
     expect reply.text_at("batch.status") == "rejected"
       and reply.text_at("batch.uploaded_by") == "bo"
@@ -186,7 +180,7 @@ test "ten corrections can lead to a batch, and none can leave it empty" {
     expect is_refused(correct(ann, path, "1,drop"), 400, "nothing_left")
 
     path = corrected(ann, path, "1, 123456782,000000012,1.00")
-    expect texts(ann.get(path)) == [" 123456782,000000012,1.00"]
+    expect line_texts(ann.get(path)) == [" 123456782,000000012,1.00"]
     expect ann.get(path).text_at("lines.0.verdict") == "malformed"
 
     for _ in 0..9 { path = corrected(ann, path, "1,oops") }
@@ -204,7 +198,7 @@ test "a byte-order mark, a final CR and a blank last line stay in a corrected ba
   with_server(() => {
     ann = new_clerk("ann")
     path = new_batch(ann, "header\n\u{feff}{good_line}\n{good_line}\r\r\nb\nc")
-    expect texts(correct(ann, path, "\u{feff}1,drop\r\n4,d\r\r\n5,\r\n"))
+    expect line_texts(correct(ann, path, "\u{feff}1,drop\r\n4,d\r\r\n5,\r\n"))
       == ["\u{feff}{good_line}", "{good_line}\r", "d\r", ""]
   })
 }
@@ -299,11 +293,11 @@ test "a digit that was expected of a later text than the first is noticed, and h
   with_server(() => {
     ann = new_clerk("ann")
     second = corrected(ann, new_batch(ann, "21345678,000000012,9.50"), "1,213456782,000000012,9.50")
-    expect ann.get(second).text_at("batch.status") == "rejected"
+    expect status_of(ann, second) == "rejected"
     expect ann.get(second).int_at("lines.0.problems.0.expected_digit") == 3
 
     path = corrected(ann, second, "1,213456783,000000012,9.50")
-    expect ann.get(path).text_at("batch.status") == "accepted"
+    expect status_of(ann, path) == "accepted"
     expect ann.get("{path}/changes").json_at("changes")
       == `[{"first_number":1,"was":"21345678,000000012,9.50","number":1,"now":"213456783,000000012,9.50","digit_written_in":true}]`
 

@@ -3,7 +3,7 @@
 import json { Json }
 import keys
 import server/scenarios { TestClient }
-import ./desk { is_refused, new_clerk, sign_off, with_server }
+import ./desk { is_refused, new_clerk, path_of, sign_off, with_server }
 
 with scenarios
 with Keys, keys.KeyChecks = desk.server_keys()
@@ -162,7 +162,7 @@ test "batches, changes and sign-offs agree with a plain model" (file: File, roun
           desk.correct(clerks[Int(round.by)], path, sent.join("\n"), "?numbers_confirmed=true")
       }
 
-      path = "/batches/{reply.int_at("batch.id")}"
+      path = path_of(reply)
       lives = next
       batches.push((path, lives))
       took_part.add(round.by)

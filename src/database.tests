@@ -5,7 +5,7 @@ import tasks
 import server/scenarios
 import server/test_db
 import ./main
-import ./desk { good_line, new_batch, new_clerk, sign_off, with_server }
+import ./desk { good_line, new_batch, new_clerk, sign_off, status_of, with_server }
 
 with scenarios
 with Keys, keys.KeyChecks = desk.server_keys()
@@ -115,7 +115,7 @@ test "a batch that was miscounted before these rules came can't be signed off" {
   test_db.run(main.main, earlier_steps, inserts: old_rows, () => {
     bo = new_clerk("bo")
     expect sign_off(bo, "/batches/1").status() == 500
-    expect bo.get("/batches/1").text_at("batch.status") != "ready"
+    expect status_of(bo, "/batches/1") != "ready"
     expect sign_off(bo, "/batches/2").status() == 200
   })
 }
@@ -208,7 +208,7 @@ test "the database lets only a rejected batch be replaced, and only once" {
     expect breaks("replaced_by_is_mutual", ["update batch set replaced_by = 2 where id = 1"])
 
     expect refusal(replace_batch(1, 3)) is none
-    expect ann.get("/batches/1").text_at("batch.status") == "replaced"
+    expect status_of(ann, "/batches/1") == "replaced"
     expect breaks("replaces_is_mutual", add_replacement(4, 1))
     expect breaks("replaces_is_mutual", replace_batch(1, 4))
     expect breaks("replaces_is_mutual", ["update batch set replaced_by = null"])

@@ -22,6 +22,8 @@ pub fn administrator() -> TestClient {
   as_user("administrator").with_header("authorization", "Bearer {admin_token}")
 }
 
+// ## Clerks
+
 // The administrator chooses this one, and the clerk replaces it with the next.
 pub fn first_password_of(name: Str) -> Text { "first password of {name}" }
 
@@ -73,6 +75,8 @@ pub fn is_signed_in(client: TestClient) -> Bool {
   status == 200
 }
 
+// ## Batches
+
 pub const good_line: Str = "123456782,000000012,5.00"
 
 // Returns a good line with this amount, for a batch that mustn't repeat another.
@@ -87,7 +91,15 @@ pub fn upload(client: TestClient, file: [u8]) -> Reply {
   post_form(client, [:file("file", "{client.name}'s batch.csv", "text/csv", file)])
 }
 
-fn path_of(reply: Reply) -> Text { "/batches/{reply.int_at("batch.id")}" }
+// Returns the path of the batch that a reply shows.
+pub fn path_of(reply: Reply) -> Text { "/batches/{reply.int_at("batch.id")}" }
+
+// Returns the text of each line that a reply shows.
+pub fn line_texts(reply: Reply) -> List<Text> {
+  List.filled_by(reply.int_at("lines.size"), at => reply.text_at("lines.{at}.text"))
+}
+
+pub fn status_of(client: TestClient, path: Str) -> Text { client.get(path).text_at("batch.status") }
 
 // Uploads a file, and returns the new batch's path.
 pub fn new_batch(client: TestClient, file: [u8]) -> Text { path_of(upload(client, file)) }
@@ -107,6 +119,8 @@ pub fn corrected(client: TestClient, path: Str, file: [u8], query: Str = "") -> 
 pub fn sign_off(client: TestClient, path: Str, query: Str = "", body: Str = "") -> Reply {
   client.post("{path}/sign-off{query}", body)
 }
+
+// ## Refusals
 
 pub fn is_refused(reply: Reply, status: Int, code: Str) -> Bool {
   reply.status() == status and reply.text_at("code") == code
@@ -142,3 +156,16 @@ pub fn batch_repeated(reply: Reply) -> Text { "/batches/{number_in(reply, "confi
 
 // Returns the position in its file of the number that a correction was refused for.
 pub fn position_to_confirm(reply: Reply) -> Int { number_in(reply, "confirm_numbers") }
+
+// ## The database
+
+pub fn stored_batch_count() -> Int { test_db.rows("select id from batch").size }
+
+// Returns the rows of every table of ours, to show that a request has changed none.
+pub fn saved_rows() -> List<List<Text?>> {
+  test_db.rows("select * from clerk order by id")
+    + test_db.rows("select * from clerk_name order by name")
+    + test_db.rows("select * from batch order by id")
+    + test_db.rows("select * from batch_line order by batch_id, number")
+    + test_db.rows("select batch_id, digest::text from batch_digest order by batch_id")
+}

@@ -1,9 +1,9 @@
 // Corrects batches by numbers that an earlier sheet gave to other lines.
 import keys
 import server/scenarios { Reply, TestClient }
-import server/test_db
 import ./desk {
-  correct, corrected, good_line, is_refused, new_batch, new_clerk, position_to_confirm, with_server,
+  correct, corrected, good_line, is_refused, line_texts, new_batch, new_clerk, path_of,
+  position_to_confirm, status_of, stored_batch_count, with_server,
 }
 
 with scenarios
@@ -17,13 +17,13 @@ test "a number that another rejected line had is used only if that's confirmed" 
     c = corrected(ann, new_batch(ann, first_file), "1,drop")
     late = "2,123456782,000000012,9.50"
     expect position_to_confirm(correct(ann, c, late)) == 1
-    expect ann.get(c).text_at("batch.status") == "rejected"
+    expect status_of(ann, c) == "rejected"
     expect is_refused(correct(ann, c, "{late}\n3,drop"), 400, "bad_correction")
 
     keyed = ann.with_header("idempotency-key", "monday")
     both = "1,123456782,000000012,9.50\n2,000000024,000000012,40.00"
     expect position_to_confirm(correct(keyed, c, both)) == 1
-    expect test_db.rows("select id from batch").size == 2
+    expect stored_batch_count() == 2
 
     reply = correct(keyed, c, both, "?numbers_confirmed=true")
     expect reply.status() == 201 and reply.text_at("batch.status") == "accepted"
@@ -41,7 +41,7 @@ test "a number that only an accepted line or the same line had needs no confirma
       path = corrected(ann, path, file)
     }
 
-    expect ann.get(path).text_at("batch.status") == "accepted"
+    expect status_of(ann, path) == "accepted"
   })
 }
 
@@ -115,14 +115,13 @@ test "a correction reaches only the line that its branch meant" (letters: [Lette
       query: Str = if age == 0 { "?numbers_confirmed=true" } else { "" }
       reply = correct(ann, path, "{letter.number},{wanted?.text else "drop"}", query)
       if reply.status() != 201 {
-        expect age > 0 and ann.get(path).text_at("batch.status") == "rejected"
+        expect age > 0 and status_of(ann, path) == "rejected"
         continue
       }
 
       now = now.filter_map(payment => if payment.amount == meant.amount { wanted } else { payment })
-      expect List.filled_by(reply.int_at("lines.size"), at => reply.text_at("lines.{at}.text"))
-        == now.map(payment => payment.text)
-      path = "/batches/{reply.int_at("batch.id")}"
+      expect line_texts(reply) == now.map(payment => payment.text)
+      path = path_of(reply)
       sheets.insert(0, now)
     }
   })

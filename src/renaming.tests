@@ -6,8 +6,8 @@ import server/scenarios { Reply, TestClient, anonymous, kill, start, wait }
 import server/test_db
 import ./desk {
   add_clerk, administrator, corrected, credentials, first_password_of, good_line, is_refused,
-  is_signed_in, new_batch, new_clerk, password_of, rename, request_change, sign_off, signed_in_with,
-  try_sign_in, with_server,
+  is_signed_in, new_batch, new_clerk, password_of, rename, request_change, saved_rows, sign_off,
+  signed_in_with, try_sign_in, with_server,
 }
 import ./database
 import ./main
@@ -20,11 +20,6 @@ const line: Str = "123456782,000000012,125.00"
 fn is_taken(reply: Reply) -> Bool { is_refused(reply, 409, "name_taken") }
 
 fn name_of(client: TestClient) -> Text { client.get("/session").text_at("name") }
-
-fn saved_rows() -> List<List<Text?>> {
-  test_db.rows("select * from clerk order by id")
-    + test_db.rows("select * from clerk_name order by name")
-}
 
 test "a renamed clerk keeps her session and password, and signs in by her new name alone" {
   with_server(() => {

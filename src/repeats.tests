@@ -4,7 +4,9 @@ import sql
 import tasks
 import server/scenarios { Reply, TestClient }
 import server/test_db
-import ./desk { corrected, is_refused, new_batch, new_clerk, sign_off, with_server }
+import ./desk {
+  corrected, is_refused, new_batch, new_clerk, path_of, sign_off, status_of, with_server,
+}
 import ./database
 import ./main
 
@@ -18,12 +20,12 @@ test "a batch that repeats a ready one is signed off only if that's confirmed" {
     (ann, bo) = (new_clerk("ann"), new_clerk("bo"))
     a = new_batch(ann, line)
     again = desk.post_form(ann, [:file("file", "another.csv", "text/csv", "{line}\r\n".bytes)])
-    b = "/batches/{again.int_at("batch.id")}"
+    b = path_of(again)
     expect again.status() == 201 and sign_off(bo, a).status() == 200
 
     for query in ["", "?repeat_confirmed=yes", "?digits_confirmed=true"] {
       expect desk.batch_repeated(sign_off(bo, b, query)) == a
-      expect bo.get(b).text_at("batch.status") == "accepted"
+      expect status_of(bo, b) == "accepted"
     }
 
     for query in ["", "?repeat_confirmed=true"] {

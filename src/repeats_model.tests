@@ -3,7 +3,7 @@
 import keys
 import tasks
 import server/scenarios { TestClient }
-import ./desk { new_batch, new_clerk, sign_off, with_server }
+import ./desk { new_batch, new_clerk, sign_off, status_of, with_server }
 
 with scenarios
 with Keys, keys.KeyChecks = desk.server_keys()
@@ -62,7 +62,7 @@ test "payments are ready twice just if a signer confirms it" (batches: Batches) 
     }
 
     for path in paths {
-      expect (signers[0].get(path).text_at("batch.status") == "ready") == ready.has(path)
+      expect (status_of(signers[0], path) == "ready") == ready.has(path)
     }
   })
 }

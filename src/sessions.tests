@@ -4,7 +4,8 @@ import tasks
 import server/scenarios { TestClient, anonymous, kill, start, wait }
 import server/test_db
 import ./desk {
-  administrator, good_line, is_signed_in, new_clerk, sign_off, signed_in, try_sign_in, with_server,
+  administrator, good_line, is_signed_in, new_clerk, saved_rows, sign_off, signed_in,
+  stored_batch_count, try_sign_in, with_server,
 }
 
 with scenarios
@@ -171,11 +172,6 @@ fn try_everything(client: TestClient, path: Str) -> List<Int> {
   ]
 }
 
-fn saved_rows() -> List<List<Text?>> {
-  test_db.rows("select * from batch order by id")
-    + test_db.rows("select * from clerk order by name")
-}
-
 test "a live session can do everything" {
   with_server(() => {
     (ann, path) = (new_clerk("ann"), desk.new_batch(new_clerk("bo"), good_line))
@@ -228,7 +224,7 @@ test "an upload that's still arriving when its session is ended isn't stored" {
       end_session(ann, ending)
     })
 
-    expect test_db.rows("select id from batch").size == 1
+    expect stored_batch_count() == 1
   })
 }
 
