@@ -1,8 +1,6 @@
 import keys
 import tasks
-import server/db
 import server/scenarios { Reply, TestClient, anonymous }
-import server/test_db
 import ./desk {
   administrator, good_line, new_batch, new_clerk, sign_off, signed_in, status_of, with_server,
 }
@@ -61,43 +59,5 @@ test "when the uploader and two others sign off at once, one of the others gets 
 
     winner = if statuses[1] == 200 { "bo" } else { "cy" }
     expect clerks[0].get(path).text_at("batch.signed_off_by") == winner
-  })
-}
-
-fn can_write_sign_off(id: Int, name: Str) -> Bool {
-  with db.Pool = db.new_pool(), db.Db = test_db.of_scene() {
-    db.transaction(tx => {
-      tx.must_change(
-        "update batch set signed_off_by = {name}, signed_off_at = now() where id = {id}"
-      )
-    }) catch _ {
-      return false
-    }
-  }
-
-  true
-}
-
-test "the database itself refuses a sign-off that breaks a rule" {
-  with_server(() => {
-    ann = new_clerk("ann")
-    _ = (desk.add_clerk("bo"), desk.add_clerk("cy"))
-    accepted = desk.upload(ann, good_line).int_at("batch.id")
-    rejected = desk.upload(ann, "a malformed line").int_at("batch.id")
-    expect not can_write_sign_off(accepted, "ann")
-    expect not can_write_sign_off(rejected, "bo")
-    expect can_write_sign_off(accepted, "bo")
-    expect not can_write_sign_off(accepted, "cy")
-  })
-}
-
-test "the database itself refuses a sign-off by anyone who had a part in the batch" {
-  with_server(() => {
-    first = new_batch(new_clerk("ann"), "oops")
-    second = desk.corrected(new_clerk("bo"), first, "1,oops again")
-    id = desk.correct(new_clerk("cy"), second, "1,{good_line}").int_at("batch.id")
-    _ = desk.add_clerk("di")
-    for name in ["ann", "bo", "cy"] { expect not can_write_sign_off(id, name) }
-    expect can_write_sign_off(id, "di")
   })
 }

@@ -5,22 +5,14 @@ import tasks
 import server/scenarios
 import server/test_db
 import ./main
-import ./desk { good_line, new_batch, new_clerk, sign_off, status_of, with_server }
+import ./desk { good_line, new_batch, new_clerk, sign_off, status_of, with_server, write_directly }
 
 with scenarios
 with Keys, keys.KeyChecks = desk.server_keys()
 
-// Sends the statements in one transaction, as a faulty route or another program might. Returns why
-// it was refused, if it was.
+// Returns why the database refused the statements, if it did.
 fn refusal(statements: [sql.Statement]) -> Text? {
-  with db.Pool = db.new_pool(), db.Db = test_db.of_scene() {
-    db.transaction(tx => {
-      for statement in statements { tx.execute(statement) }
-    }) catch e {
-      return "{e.detail()}"
-    }
-  }
-
+  write_directly(statements) catch e { return "{e.detail()}" }
   none
 }
 
@@ -28,6 +20,58 @@ fn refusal(statements: [sql.Statement]) -> Text? {
 fn breaks(rule: Str, statements: [sql.Statement]) -> Bool {
   refusal(statements) is some(why) and why.contains(rule)
 }
+
+// ## Statements to send
+
+// The columns of `batch` that these tests choose.
+data NewBatch {
+  id: Int = 1,
+  uploader: Text = "ann",
+  line_count: Int = 1,
+  rejected_count: Int = 0,
+  replaces: Int? = none,
+  signer: Text? = none,
+}
+
+fn insert_batch(new: NewBatch) -> sql.Statement {
+  """
+    insert into batch (id, file_name, uploaded_by, line_count, rejected_count, replaces, signed_off_by, signed_off_at)
+    values ({new.id}, 'a.csv', {new.uploader}, {new.line_count}, {new.rejected_count}, {new.replaces},
+      {new.signer}, case when {new.signer is not none} then now() end)
+    """
+}
+
+fn insert_line(
+  number: Int,
+  verdict: Str,
+  batch_id: Int = 1,
+  text: Str = "some text",
+) -> sql.Statement {
+  "insert into batch_line values ({batch_id}, {number}, {text}, {verdict}, '[]')"
+}
+
+// Inserts a batch of one line, and that line.
+fn insert_whole(new: NewBatch) -> List<sql.Statement> {
+  verdict: Str = if new.rejected_count == 0 { "accepted" } else { "malformed" }
+  [insert_batch(new), insert_line(1, verdict, new.id)]
+}
+
+fn mark_replaced(id: Int, by: Int) -> sql.Statement {
+  "update batch set replaced_by = {by} where id = {id}"
+}
+
+fn mark_signed_off(id: Int, by: Str) -> sql.Statement {
+  "update batch set signed_off_by = {by}, signed_off_at = now() where id = {id}"
+}
+
+fn rename(id: Str, name: Str) -> List<sql.Statement> {
+  [
+    "insert into clerk_name values ({name}, {id}) on conflict do nothing",
+    "update clerk set name = {name} where id = {id}",
+  ]
+}
+
+// ## Uploads
 
 test "the database refuses to edit or delete what was uploaded" {
   with_server(() => {
@@ -49,39 +93,23 @@ test "the database refuses to edit or delete what was uploaded" {
   })
 }
 
-test "the uploader can't sign off by putting the batch in another clerk's name" {
-  with_server(() => {
-    _ = (new_batch(new_clerk("ann"), good_line), desk.add_clerk("bo"))
-    expect breaks("upload_is_final", [
-      "update batch set uploaded_by = 'bo', signed_off_by = 'ann', signed_off_at = now()",
-    ])
-  })
-}
-
-fn add_batch(line_count: Int, rejected_count: Int) -> sql.Statement {
-  """
-    insert into batch (id, file_name, uploaded_by, line_count, rejected_count)
-    values (1, 'a.csv', 'ann', {line_count}, {rejected_count})
-    """
-}
-
-fn add_line(number: Int, verdict: Str) -> sql.Statement {
-  "insert into batch_line values (1, {number}, 'some text', {verdict}, '[]')"
+fn counted(line_count: Int, rejected_count: Int) -> sql.Statement {
+  insert_batch(NewBatch { line_count, rejected_count })
 }
 
 test "the database takes a batch only if its counts are true of its lines" {
   with_server(() => {
     _ = desk.add_clerk("ann")
-    (first, second) = (add_line(1, "accepted"), add_line(2, "bad_check_digit"))
+    (first, second) = (insert_line(1, "accepted"), insert_line(2, "bad_check_digit"))
     rule = "counts_match_lines"
-    expect breaks(rule, [add_batch(1, 0)])
-    expect breaks(rule, [add_batch(2, 0), first])
-    expect breaks(rule, [add_batch(2, 0), first, second])
-    expect breaks(rule, [add_batch(2, 0), first, add_line(2, "malformed")])
-    expect breaks(rule, [add_batch(2, 2), first, second])
-    expect breaks("line_is_counted", [add_batch(1, 0), first, second])
-    expect breaks("line_is_counted", [add_batch(2, 1), second, add_line(3, "accepted")])
-    expect refusal([add_batch(2, 1), first, second]) is none
+    expect breaks(rule, [counted(1, 0)])
+    expect breaks(rule, [counted(2, 0), first])
+    expect breaks(rule, [counted(2, 0), first, second])
+    expect breaks(rule, [counted(2, 0), first, insert_line(2, "malformed")])
+    expect breaks(rule, [counted(2, 2), first, second])
+    expect breaks("line_is_counted", [counted(1, 0), first, second])
+    expect breaks("line_is_counted", [counted(2, 1), second, insert_line(3, "accepted")])
+    expect refusal([counted(2, 1), first, second]) is none
   })
 }
 
@@ -92,9 +120,9 @@ test "no line can be added to a batch, before its sign-off or after" {
     if each(false, true) { expect sign_off(bo, path).status() == 200 }
 
     for verdict in ["accepted", "malformed"] {
-      expect breaks("line_is_counted", [add_line(0, verdict)])
-      expect breaks("batch_line_pkey", [add_line(1, verdict)])
-      expect breaks("line_is_counted", [add_line(2, verdict)])
+      expect breaks("line_is_counted", [insert_line(0, verdict)])
+      expect breaks("batch_line_pkey", [insert_line(1, verdict)])
+      expect breaks("line_is_counted", [insert_line(2, verdict)])
     }
 
     expect ann.get(path).int_at("lines.size") == 1
@@ -142,7 +170,7 @@ test "a program with a temporary table named batch can't add a line to a ready b
     expect sign_off(bo, new_batch(ann, good_line)).status() == 200
     expect breaks("line_is_counted", [
       "create temporary table batch (id bigint, line_count bigint)",
-      add_line(2, "bad_check_digit"),
+      insert_line(2, "bad_check_digit"),
     ])
   })
 }
@@ -166,12 +194,9 @@ test "a ready batch that another program wrote counts as repeated, and can't be 
   with_server(() => {
     (ann, bo) = (new_clerk("ann"), new_clerk("bo"))
     expect refusal([
-      """
-        insert into batch (id, file_name, uploaded_by, line_count, rejected_count, signed_off_by, signed_off_at)
-        values (900, 'a.csv', 'ann', 2, 0, 'bo', now())
-        """,
-      "insert into batch_line values (900, 2, {desk.paying(2)}, 'accepted', '[]')",
-      "insert into batch_line values (900, 1, {desk.paying(1)}, 'accepted', '[]')",
+      insert_batch(NewBatch { id: 900, line_count: 2, signer: "bo" }),
+      insert_line(2, "accepted", batch_id: 900, text: desk.paying(2)),
+      insert_line(1, "accepted", batch_id: 900, text: desk.paying(1)),
     ]) is none
 
     expect breaks("digest_is_final", ["update batch_digest set digest = ''"])
@@ -183,19 +208,8 @@ test "a ready batch that another program wrote counts as repeated, and can't be 
 
 // ## Replacements
 
-// Adds a batch of one line, which says that it replaces another.
-fn add_replacement(id: Int, replaces: Int) -> List<sql.Statement> {
-  [
-    """
-      insert into batch (id, file_name, uploaded_by, line_count, rejected_count, replaces)
-      values ({id}, 'a.csv', 'ann', 1, 1, {replaces})
-      """,
-    "insert into batch_line values ({id}, 1, 'some text', 'malformed', '[]', 1)",
-  ]
-}
-
 fn replace_batch(id: Int, by: Int) -> List<sql.Statement> {
-  add_replacement(by, id) + ["update batch set replaced_by = {by} where id = {id}"]
+  insert_whole(NewBatch { id: by, rejected_count: 1, replaces: id }) + [mark_replaced(id, by)]
 }
 
 test "the database lets only a rejected batch be replaced, and only once" {
@@ -204,12 +218,22 @@ test "the database lets only a rejected batch be replaced, and only once" {
     _ = (new_batch(ann, "oops"), new_batch(ann, good_line))
     expect breaks("replaced_only_if_rejected", replace_batch(2, 3))
     expect breaks("replaces_an_earlier_batch", replace_batch(3, 3))
-    expect breaks("replaces_is_mutual", add_replacement(3, 1))
-    expect breaks("replaced_by_is_mutual", ["update batch set replaced_by = 2 where id = 1"])
+    expect breaks("replaces_is_mutual", insert_whole(NewBatch {
+      id: 3,
+      rejected_count: 1,
+      replaces: 1,
+    }))
+
+    expect breaks("replaced_by_is_mutual", [mark_replaced(1, by: 2)])
 
     expect refusal(replace_batch(1, 3)) is none
     expect status_of(ann, "/batches/1") == "replaced"
-    expect breaks("replaces_is_mutual", add_replacement(4, 1))
+    expect breaks("replaces_is_mutual", insert_whole(NewBatch {
+      id: 4,
+      rejected_count: 1,
+      replaces: 1,
+    }))
+
     expect breaks("replaces_is_mutual", replace_batch(1, 4))
     expect breaks("replaces_is_mutual", ["update batch set replaced_by = null"])
     expect breaks("replaces_is_final", ["update batch set replaces = null, replaced_by = null"])
@@ -217,13 +241,6 @@ test "the database lets only a rejected batch be replaced, and only once" {
 }
 
 // ## Names
-
-fn rename(id: Str, name: Str) -> List<sql.Statement> {
-  [
-    "insert into clerk_name values ({name}, {id}) on conflict do nothing",
-    "update clerk set name = {name} where id = {id}",
-  ]
-}
 
 test "the database never lets a name pass to another clerk" {
   with_server(() => {
@@ -239,19 +256,57 @@ test "the database never lets a name pass to another clerk" {
   })
 }
 
-fn sign_off_as(name: Str) -> sql.Statement {
-  "update batch set signed_off_by = {name}, signed_off_at = now() where status = 'accepted'"
+// ## Sign-offs
+
+test "the database itself refuses a sign-off that breaks a rule" {
+  with_server(() => {
+    ann = new_clerk("ann")
+    _ = (desk.add_clerk("bo"), desk.add_clerk("cy"))
+    accepted = desk.upload(ann, good_line).int_at("batch.id")
+    rejected = desk.upload(ann, "a malformed line").int_at("batch.id")
+    expect breaks("signed_off_by_second_clerk", [mark_signed_off(accepted, "ann")])
+    expect breaks("signed_off_only_if_accepted", [mark_signed_off(rejected, "bo")])
+    expect refusal([mark_signed_off(accepted, "bo")]) is none
+    expect breaks("sign_off_is_final", [mark_signed_off(accepted, "cy")])
+    expect ann.get("/batches/{accepted}").text_at("batch.signed_off_by") == "bo"
+  })
+}
+
+test "the database itself refuses a sign-off by anyone who had a part in the batch" {
+  with_server(() => {
+    first = new_batch(new_clerk("ann"), "oops")
+    second = desk.corrected(new_clerk("bo"), first, "1,oops again")
+    id = desk.correct(new_clerk("cy"), second, "1,{good_line}").int_at("batch.id")
+    di = new_clerk("di")
+    for name in ["ann", "bo"] {
+      expect breaks("signer_had_no_part", [mark_signed_off(id, name)])
+    }
+
+    expect breaks("signed_off_by_second_clerk", [mark_signed_off(id, "cy")])
+    expect refusal([mark_signed_off(id, "di")]) is none
+    expect status_of(di, "/batches/{id}") == "ready"
+  })
+}
+
+test "the uploader can't sign off by putting the batch in another clerk's name" {
+  with_server(() => {
+    _ = (new_batch(new_clerk("ann"), good_line), desk.add_clerk("bo"))
+    expect breaks("upload_is_final", [
+      "update batch set uploaded_by = 'bo', signed_off_by = 'ann', signed_off_at = now()",
+    ])
+  })
 }
 
 test "neither the route nor the database takes a sign-off by an uploader under another name" {
   with_server(() => {
     (ann, bo, cy) = (new_clerk("ann"), new_clerk("bo"), new_clerk("cy"))
-    path = desk.corrected(bo, new_batch(ann, "oops"), "1,{good_line}")
+    corrected = desk.correct(bo, new_batch(ann, "oops"), "1,{good_line}")
+    (path, id) = (desk.path_of(corrected), corrected.int_at("batch.id"))
     expect refusal(rename("ann", "ann.lee") + rename("bo", "rob") + rename("cy", "cyril")) is none
 
     for (client, name) in [(ann, "ann.lee"), (bo, "rob")] {
       expect desk.is_refused(sign_off(client, path), 403, "own_batch")
-      expect breaks("signer_is_another_clerk", [sign_off_as(name)])
+      expect breaks("signer_is_another_clerk", [mark_signed_off(id, name)])
     }
 
     expect sign_off(cy, path).text_at("signed_off_by") == "cyril"
@@ -259,24 +314,6 @@ test "neither the route nor the database takes a sign-off by an uploader under a
 }
 
 // ## Batches that arrive signed off
-
-fn import_batch(
-  id: Int,
-  uploader: Str,
-  signer: Str?,
-  replaces: Int?,
-  rejected_count: Int = 0,
-) -> List<sql.Statement> {
-  verdict: Str = if rejected_count == 0 { "accepted" } else { "malformed" }
-  [
-    """
-      insert into batch (id, file_name, uploaded_by, line_count, rejected_count, replaces, signed_off_by, signed_off_at)
-      values ({id}, 'a.csv', {uploader}, 1, {rejected_count}, {replaces}, {signer},
-        case when {signer is not none} then now() end)
-      """,
-    "insert into batch_line values ({id}, 1, {desk.paying(77)}, {verdict}, '[]')",
-  ]
-}
 
 test "an upgraded database takes a batch that's already signed off only from a clerk with no part in it" {
   // Batch 2 got in before the upgrade, which it mustn't stop.
@@ -295,13 +332,14 @@ test "an upgraded database takes a batch that's already signed off only from a c
 
   test_db.run(main.main, Migrations.steps[..23], inserts: old_rows, () => {
     rule = "new_signer_is_another_clerk"
-    expect breaks(rule, import_batch(900, "ann", "ann.lee", none))
+    expect breaks(rule, insert_whole(NewBatch { id: 900, uploader: "ann", signer: "ann.lee" }))
     expect breaks(
       rule,
-      import_batch(900, "bo", "ann.lee", 1) + ["update batch set replaced_by = 900 where id = 1"],
+      insert_whole(NewBatch { id: 900, uploader: "bo", signer: "ann.lee", replaces: 1 })
+        + [mark_replaced(1, by: 900)],
     )
 
-    expect refusal(import_batch(900, "ann", "bo", none)) is none
+    expect refusal(insert_whole(NewBatch { id: 900, uploader: "ann", signer: "bo" })) is none
     expect test_db.rows("select status from batch order by id")
       == [["rejected"], ["ready"], ["ready"]]
   })
@@ -333,17 +371,16 @@ fn import_history(
     (id, uploader) = (first + at, uploaders[at])
     replaces: Int? = if at == 0 { none } else { id - 1 }
     if at < order.size - 1 {
-      statements += import_batch(id, uploader, none, replaces, rejected_count: 1)
+      statements += insert_whole(NewBatch { id, uploader, replaces, rejected_count: 1 })
     } else if arrives_signed {
-      statements += import_batch(id, uploader, signer, replaces)
+      statements += insert_whole(NewBatch { id, uploader, replaces, signer })
     } else {
-      statements += import_batch(id, uploader, none, replaces) + [sign_off_as(signer)]
+      statements += insert_whole(NewBatch { id, uploader, replaces })
+        + [mark_signed_off(id, signer)]
     }
   }
 
-  for id in first..first + order.size - 1 {
-    statements.push("update batch set replaced_by = {id + 1} where id = {id}")
-  }
+  for id in first..first + order.size - 1 { statements.push(mark_replaced(id, by: id + 1)) }
 
   statements
 }

@@ -3,6 +3,7 @@
 import json
 import keys { FakeKeys }
 import multipart
+import sql
 import server/db { Schema }
 import server/scenarios { Reply, TestClient, anonymous, as_user }
 import server/test_db
@@ -168,4 +169,14 @@ pub fn saved_rows() -> List<List<Text?>> {
     + test_db.rows("select * from batch order by id")
     + test_db.rows("select * from batch_line order by batch_id, number")
     + test_db.rows("select batch_id, digest::text from batch_digest order by batch_id")
+}
+
+// Sends the statements straight to the database in one transaction, as a faulty route or another
+// program might. This fails if the database refuses them.
+pub fn write_directly(statements: [sql.Statement]) {
+  with db.Pool = db.new_pool(), db.Db = test_db.of_scene() {
+    db.transaction(tx => {
+      for statement in statements { tx.execute(statement) }
+    })
+  }
 }

@@ -1,12 +1,11 @@
 import keys
-import sql
 import tasks
-import server/db
 import server/scenarios { Reply, TestClient, kill, start, wait }
 import server/test_db
 import ./desk {
   administrator, credentials, first_password_of, good_line, is_signed_in, new_batch, new_clerk,
   newcomer, password_of, request_change, sign_off, signed_in_with, try_sign_in, with_server,
+  write_directly,
 }
 
 with scenarios
@@ -111,14 +110,6 @@ test "one clerk's change does nothing for another" {
   })
 }
 
-fn alter_database(statements: [sql.Statement]) {
-  with db.Pool = db.new_pool(), db.Db = test_db.of_scene() {
-    db.transaction(tx => {
-      for statement in statements { tx.execute(statement) }
-    })
-  }
-}
-
 test "a clerk who's signed in during the upgrade changes their password once, and keeps their work" {
   with_server(() => {
     (path, bo) = (new_batch(new_clerk("ann"), good_line), new_clerk("bo"))
@@ -129,7 +120,7 @@ test "a clerk who's signed in during the upgrade changes their password once, an
     kill()
 
     // This takes the database back to how it was before changes were recorded.
-    alter_database([
+    write_directly([
       "alter table clerk drop must_change_password",
       "delete from st_step where name = 'add_must_change_password'",
     ])
@@ -234,12 +225,12 @@ test "a first password's session isn't renewed by ending the others with the sec
       () => {
         // The new password is saved, but then the database fails to end the sessions.
         wait(100ms)
-        alter_database([
+        write_directly([
           "create function fails() returns trigger language plpgsql as $$ begin raise 'down'; end $$",
           "create trigger fails before delete on st_session execute function fails()",
         ])
         expect change_first(bo).status() == 500
-        alter_database(["drop function fails cascade"])
+        write_directly(["drop function fails cascade"])
       },
     )
 
