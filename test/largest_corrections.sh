@@ -2,40 +2,7 @@
 # Runs the largest corrections that the limits allow through the built server, alone and several at
 # once.
 set -e
-
-export ADMIN_TOKEN=a-token-for-this-script
-start() {
-  "$PROGRAM" &
-  server=$!
-  curl -sf --retry 60 --retry-delay 1 --retry-all-errors "$URL/healthz" > /dev/null
-}
-
-start
-trap 'kill $server; wait $server' EXIT
-
-# call STATUS CLERK PATH [ARGUMENTS]: makes a request, checks its status and saves its body in `reply`.
-call() {
-  wanted=$1 jar=$2.cookies path=$3
-  shift 3
-  got=$(curl -s -o reply -w '%{http_code} %{time_total}s %{size_download} bytes' -b "$jar" -c "$jar" "$URL$path" "$@")
-  echo "$path: $got"
-  [ "${got%% *}" = "$wanted" ] || { head -c 300 reply; exit 1; }
-}
-
-# has COUNT TEXT: checks how many times the last reply has the text.
-has() {
-  got=$(grep -aoF "$2" reply | wc -l)
-  [ "$got" -eq "$1" ] || { echo "expected $1 of $2, but found $got"; exit 1; }
-}
-
-for name in ann bo; do
-  first="first password of $name" own="the password of $name"
-  credentials="{\"name\": \"$name\", \"password\": \"$first\"}"
-  call 201 administrator /clerks --json "$credentials" -H "Authorization: Bearer $ADMIN_TOKEN"
-  call 204 "$name" /session --json "$credentials"
-  call 204 "$name" /password -X PUT --json "{\"old_password\": \"$first\", \"new_password\": \"$own\"}"
-  call 204 "$name" /session --json "{\"name\": \"$name\", \"password\": \"$own\"}"
-done
+. "$(dirname "$0")/support/desk.sh"
 
 # every_line TEXT: writes a correction that gives each of 100,000 lines that text.
 every_line() { seq 100000 | sed "s/\$/,$1/" > every.csv; }
@@ -57,7 +24,7 @@ read_all() {
 read_all before
 has 100000 '"digit_written_in":false'
 has 0 '"digit_written_in":true'
-kill $server; wait $server
+stop
 start
 read_all after
 cmp before after

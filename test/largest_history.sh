@@ -2,36 +2,7 @@
 # Runs the longest history of the most lines through the built server, where every correction drops
 # a line and so moves the rest.
 set -e
-
-export ADMIN_TOKEN=a-token-for-this-script
-"$PROGRAM" &
-server=$!
-trap 'kill $server; wait $server' EXIT
-curl -sf --retry 60 --retry-delay 1 --retry-all-errors "$URL/healthz" > /dev/null
-
-# call STATUS CLERK PATH [ARGUMENTS]: makes a request, checks its status and saves its body in `reply`.
-call() {
-  wanted=$1 jar=$2.cookies path=$3
-  shift 3
-  got=$(curl -s -o reply -w '%{http_code} %{time_total}s %{size_download} bytes' -b "$jar" -c "$jar" "$URL$path" "$@")
-  echo "$path: $got"
-  [ "${got%% *}" = "$wanted" ] || { head -c 300 reply; exit 1; }
-}
-
-# has COUNT TEXT: checks how many times the last reply has the text.
-has() {
-  got=$(grep -aoF "$2" reply | wc -l)
-  [ "$got" -eq "$1" ] || { echo "expected $1 of $2, but found $got"; exit 1; }
-}
-
-for name in ann bo; do
-  first="first password of $name" own="the password of $name"
-  credentials="{\"name\": \"$name\", \"password\": \"$first\"}"
-  call 201 administrator /clerks --json "$credentials" -H "Authorization: Bearer $ADMIN_TOKEN"
-  call 204 "$name" /session --json "$credentials"
-  call 204 "$name" /password -X PUT --json "{\"old_password\": \"$first\", \"new_password\": \"$own\"}"
-  call 204 "$name" /session --json "{\"name\": \"$name\", \"password\": \"$own\"}"
-done
+. "$(dirname "$0")/support/desk.sh"
 
 # payments OFF: prints 100,000 lines whose accounts all differ, and whose check digits are off by so much.
 payments() {
