@@ -148,22 +148,6 @@ test "a batch that was miscounted before these rules came can't be signed off" {
   })
 }
 
-test "clerks who upload and sign off at once all succeed" {
-  with_server(() => {
-    clerks = [new_clerk("ann"), new_clerk("bo"), new_clerk("cy"), new_clerk("di")]
-    paths = tasks.map_index(4, i => {
-      path = new_batch(clerks[i], "{good_line}\n".repeat(i + 1))
-      expect sign_off(clerks[(i + 1) % 4], path).status() == 200
-      path
-    })
-
-    for i, path in paths {
-      shown = clerks[i].get(path)
-      expect shown.text_at("batch.status") == "ready" and shown.int_at("lines.size") == i + 1
-    }
-  })
-}
-
 test "a program with a temporary table named batch can't add a line to a ready batch" {
   with_server(() => {
     (ann, bo) = (new_clerk("ann"), new_clerk("bo"))

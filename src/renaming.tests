@@ -195,6 +195,35 @@ test "a first password doesn't sign a clerk in for as long as it's her name" {
   })
 }
 
+// Each is long enough to be a password too.
+const words: [Str] = ["di.lawson", "di.achebe", "di.okafor"]
+
+test "a clerk's password signs them in just when it isn't their name, whoever chose it" {
+  set_time_limit(5m)
+  (word, is_first) = (each(words), each(true, false))
+  password = each("{word}", word.upper_ascii(), " {word} ", word.replace("i", "\u{130}"))
+  with_server(() => {
+    if is_first {
+      expect administrator().post("/clerks", credentials("dii", password)).status() == 201
+    } else {
+      expect request_change(new_clerk("dii"), password_of("dii"), password).status() == 204
+    }
+
+    var name: Str = "dii"
+    for next in words + words {
+      expect rename(name, next).status() == 200
+      name = next
+
+      status = if name == word { 401 } else { 204 }
+      expect try_sign_in(name, password).status() == status
+      expect try_sign_in(name.upper_ascii(), password).status() == status
+      expect try_sign_in(" {name}", password).status() == 401
+      form = "name={name}&password={password.percent_encode()}"
+      expect anonymous().post("/session", form, :form).status() == status
+    }
+  })
+}
+
 // ## At the same time
 
 test "of two renames and a new clerk who ask for one name at once, just one gets it" {

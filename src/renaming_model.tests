@@ -84,35 +84,3 @@ test "renames, and the names on batches, agree with a plain model" (steps: Steps
     }
   })
 }
-
-// ## Signing in
-
-// Each is long enough to be a password too.
-const words: [Str] = ["di.lawson", "di.achebe", "di.okafor"]
-
-test "a clerk's password signs them in just when it isn't their name, whoever chose it" {
-  set_time_limit(5m)
-  (word, is_first) = (each(words), each(true, false))
-  password = each("{word}", word.upper_ascii(), " {word} ", word.replace("i", "\u{130}"))
-  with_server(() => {
-    if is_first {
-      expect desk.administrator().post("/clerks", desk.credentials("dii", password)).status() == 201
-    } else {
-      expect desk.request_change(new_clerk("dii"), desk.password_of("dii"), password).status()
-        == 204
-    }
-
-    var name: Str = "dii"
-    for next in words + words {
-      expect desk.rename(name, next).status() == 200
-      name = next
-
-      status = if name == word { 401 } else { 204 }
-      expect desk.try_sign_in(name, password).status() == status
-      expect desk.try_sign_in(name.upper_ascii(), password).status() == status
-      expect desk.try_sign_in(" {name}", password).status() == 401
-      form = "name={name}&password={password.percent_encode()}"
-      expect scenarios.anonymous().post("/session", form, :form).status() == status
-    }
-  })
-}

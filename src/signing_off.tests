@@ -1,3 +1,4 @@
+// Signs off batches through the server.
 import keys
 import tasks
 import server/scenarios { Reply, TestClient, anonymous }
@@ -59,5 +60,21 @@ test "when the uploader and two others sign off at once, one of the others gets 
 
     winner = if statuses[1] == 200 { "bo" } else { "cy" }
     expect clerks[0].get(path).text_at("batch.signed_off_by") == winner
+  })
+}
+
+test "clerks who upload and sign off at once all succeed" {
+  with_server(() => {
+    clerks = [new_clerk("ann"), new_clerk("bo"), new_clerk("cy"), new_clerk("di")]
+    paths = tasks.map_index(4, i => {
+      path = new_batch(clerks[i], "{good_line}\n".repeat(i + 1))
+      expect sign_off(clerks[(i + 1) % 4], path).status() == 200
+      path
+    })
+
+    for i, path in paths {
+      shown = clerks[i].get(path)
+      expect shown.text_at("batch.status") == "ready" and shown.int_at("lines.size") == i + 1
+    }
   })
 }
