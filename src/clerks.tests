@@ -43,6 +43,15 @@ test "a name is given out once, even if it's asked for twice at once" {
   })
 }
 
+test "adding a clerk ignores an idempotency key" {
+  with_server(() => {
+    keyed = administrator().with_header("idempotency-key", "monday")
+    expect add_clerk("cy", by: keyed).status() == 201
+    expect desk.is_refused(add_clerk("cy", by: keyed), 409, "name_taken")
+    expect add_clerk("cyril", by: keyed).status() == 201
+  })
+}
+
 fn try_change(client: TestClient, old_password: Str, new_password: Str) -> Int {
   request_change(client, old_password, new_password).status()
 }

@@ -355,6 +355,19 @@ test "an expected digit counts in the other field, but not on a line that's unch
   })
 }
 
+test "a line is marked even if only its amount was mended, but a fresh upload never is" {
+  with_server(() => {
+    (ann, bo) = (new_clerk("ann"), new_clerk("bo"))
+    first = new_batch(ann, "213456783,000000012,three\n213456782,000000012,4.00")
+    path = corrected(ann, first, "1,213456783,000000012,3.00\n2,123456782,000000012,4.00")
+    expect marks(bo, path) == [true, false]
+    expect is_refused(sign_off(bo, path), 409, "confirm_digits")
+
+    fresh = new_batch(ann, "213456783,000000012,4.00")
+    expect bo.get("{fresh}/changes").body == no_changes and sign_off(bo, fresh).status() == 200
+  })
+}
+
 test "only true confirms digits, and a refusal doesn't use up the signer's key" {
   with_server(() => {
     (ann, bo) = (new_clerk("ann"), new_clerk("bo").with_header("idempotency-key", "monday"))

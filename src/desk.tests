@@ -34,8 +34,8 @@ pub fn credentials(name: Str, password: Str) -> Text {
   json.object().put("name", name).put("password", password).finish()
 }
 
-pub fn add_clerk(name: Str) -> Reply {
-  administrator().post("/clerks", credentials(name, first_password_of(name)))
+pub fn add_clerk(name: Str, by: TestClient = administrator()) -> Reply {
+  by.post("/clerks", credentials(name, first_password_of(name)))
 }
 
 pub fn rename(name: Str, new_name: Str, by: TestClient = administrator()) -> Reply {

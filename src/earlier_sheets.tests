@@ -33,6 +33,19 @@ test "a number that another rejected line had is used only if that's confirmed" 
   })
 }
 
+test "a number has to be confirmed even to drop its line, or to leave its text as it is" {
+  with_server(() => {
+    ann = new_clerk("ann")
+    second = corrected(ann, new_batch(ann, "a\nb\nc"), "1,drop")
+    for file in ["1,b", "1,drop"] { expect position_to_confirm(correct(ann, second, file)) == 1 }
+
+    reply = correct(ann, second, "1,b", "?numbers_confirmed=true")
+    expect reply.status() == 201
+    expect ann.get("{path_of(reply)}/changes").json_at("changes")
+      == `[{"first_number":1,"was":"a","digit_written_in":false}]`
+  })
+}
+
 test "a number that only an accepted line or the same line had needs no confirmation" {
   with_server(() => {
     ann = new_clerk("ann")

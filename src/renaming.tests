@@ -180,6 +180,19 @@ test "a clerk's name doesn't sign her in, even if she's renamed to the password 
   })
 }
 
+test "an open session still takes a password that has become the clerk's name" {
+  with_server(() => {
+    expect request_change(new_clerk("ros"), password_of("ros"), married_name).status() == 204
+    (first, other) = (signed_in_with("ros", married_name), signed_in_with("ros", married_name))
+    expect rename("ros", married_name).status() == 200
+    expect try_sign_in(married_name, married_name).status() == 401
+
+    expect first.post("/session/end-others", credentials(married_name, married_name)).status()
+      == 204
+    expect is_signed_in(first) and not is_signed_in(other)
+  })
+}
+
 test "a first password doesn't sign a clerk in for as long as it's her name" {
   with_server(() => {
     expect administrator().post("/clerks", credentials("dii", "di.lawson")).status() == 201

@@ -38,6 +38,18 @@ test "a batch that repeats a ready one is signed off only if that's confirmed" {
   })
 }
 
+test "of several ready batches that are repeated, the lowest id is named and not the first ready" {
+  with_server(() => {
+    (ann, bo) = (new_clerk("ann"), new_clerk("bo"))
+    file = desk.paying(31)
+    (a, b, c) = (new_batch(ann, file), new_batch(ann, file), new_batch(ann, file))
+    expect sign_off(bo, b).status() == 200
+    expect desk.batch_repeated(sign_off(bo, a)) == b
+    expect sign_off(bo, a, "?repeat_confirmed=true").status() == 200
+    expect desk.batch_repeated(sign_off(bo, c)) == a
+  })
+}
+
 test "of a corrected batch and its resent file that are signed off at once, one is a repeat" {
   with_server(() => {
     (ann, signers) = (new_clerk("ann"), [new_clerk("bo"), new_clerk("cy")])

@@ -76,6 +76,18 @@ test "a session ends after 12 hours, however busy it is" {
   })
 }
 
+test "a clerk's 21st session ends one other, and not one that was just used" {
+  with_server(() => {
+    (first, others) = (new_clerk("di"), List.filled_by(19, _ => signed_in("di")))
+    wait(2m)
+    expect is_signed_in(first)
+
+    newest = signed_in("di")
+    expect is_signed_in(first) and is_signed_in(newest)
+    expect others.map(is_signed_in).count(is_live => not is_live) == 1
+  })
+}
+
 test "a session outlasts a restart" {
   with_server(() => {
     ann = new_clerk("ann")

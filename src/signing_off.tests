@@ -51,6 +51,16 @@ test "a batch with one rejected line can't be signed off" {
   })
 }
 
+test "a sign-off can be repeated under its key, but the key can't sign off another batch" {
+  with_server(() => {
+    (ann, bo) = (new_clerk("ann"), new_clerk("bo").with_header("idempotency-key", "monday"))
+    (x, y) = (new_batch(ann, desk.paying(34)), new_batch(ann, desk.paying(35)))
+    for _ in 0..2 { expect sign_off(bo, x).status() == 200 }
+    expect desk.is_refused(sign_off(bo, y), 409, "key_reused")
+    expect status_of(ann, y) == "accepted"
+  })
+}
+
 test "when the uploader and two others sign off at once, one of the others gets it" {
   with_server(() => {
     clerks = [new_clerk("ann"), new_clerk("bo"), new_clerk("cy")]

@@ -4,8 +4,8 @@ import multipart
 import server/scenarios { anonymous }
 import server/test_db
 import ./desk {
-  administrator, good_line, new_batch, new_clerk, path_of, post_form, stored_batch_count,
-  with_server,
+  administrator, good_line, line_texts, new_batch, new_clerk, path_of, post_form,
+  stored_batch_count, with_server,
 }
 
 with scenarios
@@ -45,6 +45,26 @@ test "a line is stored and shown as it was uploaded, and no corrected number app
     }
 
     expect not shown.contains("123456782") and not shown.contains("213456783")
+  })
+}
+
+test "an account of zeros, a transfer to the same account and a huge amount are accepted" {
+  with_server(() => {
+    texts: List<Text> = ["000000000,000000000,1.00", "123456782,123456782,{"9".repeat(40)}.00"]
+    reply = desk.upload(new_clerk("ann"), texts.join("\n"))
+    expect reply.text_at("batch.status") == "accepted" and line_texts(reply) == texts
+  })
+}
+
+test "a part of a form that has no file name is ignored" {
+  with_server(() => {
+    line = desk.paying(33)
+    reply = post_form(new_clerk("ann"), [
+      :file("file", "a.csv", "text/csv", line.bytes),
+      :field("file", "oops"),
+    ])
+    expect reply.status() == 201 and reply.text_at("batch.status") == "accepted"
+    expect line_texts(reply) == [line]
   })
 }
 
