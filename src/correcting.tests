@@ -12,8 +12,6 @@ import ./desk {
   path_of, post_form, sign_off, status_of, stored_batch_count, with_server,
 }
 import ./batch_file
-import ./database
-import ./main
 
 with scenarios
 with Keys, keys.KeyChecks = desk.server_keys()
@@ -255,7 +253,6 @@ test "a correction that's retried is stored once and whole, whatever fails" {
 // test/largest_corrections.sh makes the same correction to 100,000 lines.
 test "a batch from before corrections came can be corrected, and that outlasts a restart" {
   set_time_limit(2m)
-  earlier_steps = database.Migrations.steps[..15]
   old_rows: [Sql] = [
     "insert into clerk values ('ann', 'a hash')",
     """
@@ -270,7 +267,7 @@ test "a batch from before corrections came can be corrected, and that outlasts a
       """,
   ]
 
-  test_db.run(main.main, earlier_steps, inserts: old_rows, () => {
+  desk.with_upgrade(before: :corrections, old_rows, () => {
     bo = new_clerk("bo")
     expect listed(bo, "rejected") == ["/batches/1"]
     file = List.filled_by(2_500, at => "{at + 1},123456782,000000012,9.50").join("\n")

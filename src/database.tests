@@ -4,7 +4,6 @@ import sql
 import tasks
 import server/scenarios
 import server/test_db
-import ./main
 import ./desk { good_line, new_batch, new_clerk, sign_off, status_of, with_server, write_directly }
 
 with scenarios
@@ -130,7 +129,6 @@ test "no line can be added to a batch, before its sign-off or after" {
 }
 
 test "a batch that was miscounted before these rules came can't be signed off" {
-  earlier_steps = Migrations.steps[..8]
   old_rows: [Sql] = [
     "insert into clerk values ('ann', 'a hash')",
     """
@@ -140,7 +138,7 @@ test "a batch that was miscounted before these rules came can't be signed off" {
     "insert into batch_line values (1, 1, 'bad', 'malformed', '[]'), (2, 1, 'good', 'accepted', '[]')",
   ]
 
-  test_db.run(main.main, earlier_steps, inserts: old_rows, () => {
+  desk.with_upgrade(before: :final_uploads, old_rows, () => {
     bo = new_clerk("bo")
     expect sign_off(bo, "/batches/1").status() == 500
     expect status_of(bo, "/batches/1") != "ready"
@@ -314,7 +312,7 @@ test "an upgraded database takes a batch that's already signed off only from a c
       """,
   ]
 
-  test_db.run(main.main, Migrations.steps[..23], inserts: old_rows, () => {
+  desk.with_upgrade(before: :repeats, old_rows, () => {
     rule = "new_signer_is_another_clerk"
     expect breaks(rule, insert_whole(NewBatch { id: 900, uploader: "ann", signer: "ann.lee" }))
     expect breaks(

@@ -19,6 +19,13 @@ pub fn server_keys() -> FakeKeys {
 
 pub fn with_server(scene: fn()) { test_db.run(main.main, database.Migrations.steps, scene) }
 
+// Starts the server on a database that has these rows, and is from just before this upgrade. The
+// server then makes that upgrade, and the later ones.
+pub fn with_upgrade(before: database.Upgrade, old_rows: [Sql], scene: fn()) {
+  earlier_steps = database.Upgrade.all[..Int(before)].flat_map(upgrade => upgrade.steps)
+  test_db.run(main.main, earlier_steps, inserts: old_rows, scene)
+}
+
 pub fn administrator() -> TestClient {
   as_user("administrator").with_header("authorization", "Bearer {admin_token}")
 }

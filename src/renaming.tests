@@ -9,8 +9,6 @@ import ./desk {
   is_signed_in, new_batch, new_clerk, password_of, rename, request_change, saved_rows, sign_off,
   signed_in_with, try_sign_in, with_server,
 }
-import ./database
-import ./main
 
 with scenarios
 with Keys, keys.KeyChecks = desk.server_keys()
@@ -345,7 +343,7 @@ const old_rows: [Sql] = [
 ]
 
 test "a clerk who was signed in before the upgrade is renamed, and that outlasts a restart" {
-  test_db.run(main.main, database.Migrations.steps[..19], inserts: old_rows, () => {
+  desk.with_upgrade(before: :renames, old_rows, () => {
     ann = scenarios.as_user("ann").with_header("cookie", old_cookie)
     expect name_of(ann) == "ann" and rename("ann", "ann.lee").status() == 200
 

@@ -7,8 +7,6 @@ import server/test_db
 import ./desk {
   corrected, is_refused, new_batch, new_clerk, path_of, sign_off, status_of, with_server,
 }
-import ./database
-import ./main
 
 with scenarios
 with Keys, keys.KeyChecks = desk.server_keys()
@@ -131,7 +129,7 @@ test "batches from before the upgrade stay ready, and count as repeated" {
       """,
   ]
 
-  test_db.run(main.main, database.Migrations.steps[..23], inserts: old_rows, () => {
+  desk.with_upgrade(before: :repeats, old_rows, () => {
     (bo, di) = (new_clerk("bo"), new_clerk("di"))
     expect test_db.rows("select status from batch order by id")
       == [["ready"], ["ready"], ["accepted"]]
