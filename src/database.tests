@@ -1,4 +1,4 @@
-// These send the statements that no route should, to see that the database refuses them.
+// Tests the database's own rules, mostly by sending the statements that no route should.
 import keys
 import sql
 import tasks
@@ -388,5 +388,34 @@ test "a history is taken just when its signer had no part in it, however it's wr
         }
       }
     }
+  })
+}
+
+// ## The list in database.stet
+
+const source: Str = embed "database.stet"
+
+// This leaves out the library's tables, and the constraints that Postgres named after their table.
+// A rule from db_rules is several triggers, whose names have a prefix and a number.
+const names_in_database: Sql = """
+  with ours as (
+    select oid, relname from pg_class
+    where relnamespace = current_schema()::regnamespace and relkind = 'r'
+      and not starts_with(relname, 'st_') and relname <> 'acted_once')
+  select relname || '.' || attname from ours join pg_attribute on attrelid = ours.oid
+  where attnum > 0 and not attisdropped
+  union
+  select conname::text from ours join pg_constraint on conrelid = ours.oid
+  where contype <> 't' and not starts_with(conname, relname)
+  union
+  select regexp_replace(tgname, '^st_rule_(.*)_[0-9]+$', '\\1')
+  from ours join pg_trigger on tgrelid = ours.oid where not tgisinternal
+  """
+
+test "database.stet lists just the columns and rules that the database has" {
+  entries = source.lines().filter_map(line => line.strip_prefix("//   "))
+  listed = entries.map(entry => copy entry.cut(' ').0).filter(name => not name.is_empty())
+  with_server(() => {
+    expect listed.sorted() == test_db.rows(names_in_database).filter_map(row => row[0]).sorted()
   })
 }
