@@ -14,9 +14,11 @@ import ./access { Batches, Clerk, Lines }
 import ./batch { Batch, Status }
 import ./batch_file { Line }
 import ./changes { Change }
+import ./confirmation
 import ./correction
 import ./history
 import ./names { Names }
+import ./refusals
 import ./rejects
 import ./repeats
 import ./transfer { Problem, Verdict }
@@ -81,7 +83,7 @@ fn upload(clerk: Clerk, edit tx: Tx, form: multipart.Form) -> Created<Report> {
   }
 
   file = only_file(form)
-  lines = batch_file.read(file.content) catch e { fail unreadable(e) }
+  lines = batch_file.read(file.content) catch e { fail refusals.unreadable(e) }
   added = add_batch(edit tx, clerk, file, lines, replaces: none)
   _ = tx.insert_all(access.lines(clerk), lines.map(line => StoredLine.of(added.id, line)))
   Created(Report { batch: added, lines })
@@ -89,10 +91,7 @@ fn upload(clerk: Clerk, edit tx: Tx, form: multipart.Form) -> Created<Report> {
 
 // A second file is refused, so that nobody takes it to have been checked.
 fn only_file(form: multipart.Form) -> read multipart.UploadedFile {
-  if form.files.size != 1 {
-    fail error.bad_request("Send exactly one file.", code: "not_one_file")
-  }
-
+  if form.files.size != 1 { fail refusals.not_one_file() }
   form.files[0]
 }
 
@@ -113,23 +112,12 @@ fn add_batch(
     """))
 }
 
-fn unreadable(why: batch_file.Unreadable) -> error.Error {
-  match why {
-    :empty => error.bad_request("The file is empty.", code: "{why}")
-    :not_text => error.bad_request("The file isn't UTF-8 text.", code: "{why}")
-    :too_many_lines =>
-      error.new(413, "The file has over {batch_file.max_lines} lines.", code: "{why}")
-  }
-}
-
-data NumbersQuery is http.Query { numbers_confirmed: Text? = none }
-
 // The id is read late, since an upload's refusals come before any 404.
 fn correct(
   clerk: Clerk,
   edit tx: Tx,
   id: http.Later<Id<Batches>>,
-  numbers: http.Later<NumbersQuery>,
+  numbers: http.Later<confirmation.Numbers>,
   form: multipart.Form,
 ) -> Created<Report> {
   // Nothing is stored unless the batch was still rejected when it was locked.
@@ -169,7 +157,7 @@ fn correct(
 
   // Nothing is stored if a number may have meant another line, unless the clerk confirmed it.
   claim before add_batch(_, _, _, _, _) {
-    confirms_numbers returned true
+    confirmation.is_given<confirmation.Numbers> returned true
       or any history.first_reused_number(_, _, lines, sent, searched) returned none {
         any correction.apply(to, applied) returned _ { to == lines and applied == sent }
           and any history.earlier_batches(_, _, _) returned earlier { earlier == searched }
@@ -177,22 +165,19 @@ fn correct(
   }
 
   file = only_file(form)
-  entries = batch_file.split(file.content) catch e { fail unreadable(e) }
+  entries = batch_file.split(file.content) catch e { fail refusals.unreadable(e) }
 
   // A second correction waits for this lock, and then finds that the batch has been replaced.
   found = error.found(tx.find_for_update<Batch>(access.batches(clerk), id.read()))
   earlier = history.earlier_batches(edit tx, clerk, found)
-  if found.correction_refusal(earlier) is some(why) { fail uncorrectable(why) }
+  if found.correction_refusal(earlier) is some(why) { fail refusals.uncorrectable(why) }
 
   old_lines = history.traced_lines(edit tx, clerk, found)
-  drafts = correction.apply(old_lines, entries) catch e { fail not_applied(e) }
-  if not confirms_numbers(numbers)
+  drafts = correction.apply(old_lines, entries) catch e { fail refusals.not_applied(e) }
+  if not confirmation.is_given(numbers)
       and history.first_reused_number(edit tx, clerk, old_lines, entries, earlier)
         is some(position) {
-    fail error.conflict(
-      "The file's line {position} names a number that a different line had on an earlier sheet. Check the numbers against the newest sheet, and then send the file with ?numbers_confirmed=true.",
-      code: "confirm_numbers",
-    )
+    fail refusals.unconfirmed(:numbers(position))
   }
 
   lines = batch_file.judge(drafts.map(draft => draft.text[..]))
@@ -205,31 +190,6 @@ fn correct(
     "update {access.batches(clerk)} set replaced_by = {added.id} where id = {found.id}"
   )
   Created(Report { batch: added, lines })
-}
-
-fn confirms_numbers(query: http.Later<NumbersQuery>) -> Bool {
-  sent = query.read() catch error.Error { status: 400, .. } { return false }
-  sent.numbers_confirmed == "true"
-}
-
-fn uncorrectable(why: batch.Uncorrectable) -> error.Error {
-  match why {
-    :not_rejected => error.conflict("The batch has no rejected lines.", code: "{why}")
-    :already_replaced => error.conflict("The batch has already been replaced.", code: "{why}")
-    :too_many_corrections =>
-      error.conflict("{batch.max_corrections} corrections have led to the batch.", code: "{why}")
-  }
-}
-
-fn not_applied(why: correction.Refusal) -> error.Error {
-  match why {
-    :bad_correction(position) => error.bad_request(
-      "The file's line {position} has to be the number of a rejected line that isn't named above it, a comma, and then drop or the new text.",
-      code: "bad_correction",
-    )
-    :nothing_left => error.bad_request("Every line would be dropped.", code: "nothing_left")
-    :too_large => error.new(413, "The corrected batch would be over 4 MiB.", code: "too_large")
-  }
 }
 
 data Filter is http.Query { status: Status? = none }
@@ -276,16 +236,12 @@ fn show_changes(clerk: Clerk, edit tx: Tx, id: Id<Batches>) -> Changes {
   Changes { changes: history.read_changes(edit tx, clerk, found, earlier) }
 }
 
-// Each confirmation is read apart, and only if it's needed, so an odd one changes nothing else.
-data DigitsQuery is http.Query { digits_confirmed: Text? = none }
-data RepeatQuery is http.Query { repeat_confirmed: Text? = none }
-
 fn sign_off(
   clerk: Clerk,
   edit tx: Tx,
   id: Id<Batches>,
-  digits: http.Later<DigitsQuery>,
-  repeat: http.Later<RepeatQuery>,
+  digits: http.Later<confirmation.Digits>,
+  repeat: http.Later<confirmation.Repeat>,
 ) -> Batch {
   // What `mark_ready` requires is true of the caller, and of the batch as it's stored.
   claim before mark_ready(_, _, signer, marked) {
@@ -302,13 +258,14 @@ fn sign_off(
   claim before mark_ready(_, _, _, marked) {
     any history.read_changes(_, _, of, _) returned changed {
       of == marked
-        and (changed.all(change => not change.digit_written_in) or confirms_digits returned true)
+        and (changed.all(change => not change.digit_written_in)
+          or confirmation.is_given<confirmation.Digits> returned true)
     }
   }
 
   claim before mark_ready(_, _, _, marked) {
     any repeats.lock_and_find_ready(_, _, of) returned ready {
-      of == marked and (ready is none or confirms_repeat returned true)
+      of == marked and (ready is none or confirmation.is_given<confirmation.Repeat> returned true)
     }
   }
 
@@ -317,36 +274,20 @@ fn sign_off(
 
   // These are read after the batches, so they include any name that the caller uploaded one under.
   signer = names.of(edit tx, clerk)
-  if found.sign_off_refusal(earlier, signer) is some(why) { fail refused(why) }
+  if found.sign_off_refusal(earlier, signer) is some(why) { fail refusals.not_signed_off(why) }
 
   changed = history.read_changes(edit tx, clerk, found, earlier)
-  if changed.any(change => change.digit_written_in) and not confirms_digits(digits) {
-    fail error.conflict(
-      "An expected digit was written into an account. Check the batch's changes, and then sign off with ?digits_confirmed=true.",
-      code: "confirm_digits",
-    )
+  if changed.any(change => change.digit_written_in) and not confirmation.is_given(digits) {
+    fail refusals.unconfirmed(:digits)
   }
 
   // A confirmed repeat takes the lock too, so that one that's unconfirmed can't overlap it.
   if repeats.lock_and_find_ready(edit tx, clerk, found) is some(ready)
-      and not confirms_repeat(repeat) {
-    fail error.conflict(
-      "Batch {ready} has the same lines, and is already ready. To pay them again, sign off with ?repeat_confirmed=true.",
-      code: "confirm_repeat",
-    )
+      and not confirmation.is_given(repeat) {
+    fail refusals.unconfirmed(:repeat(ready))
   }
 
   mark_ready(edit tx, clerk, signer, found)
-}
-
-fn confirms_digits(query: http.Later<DigitsQuery>) -> Bool {
-  sent = query.read() catch error.Error { status: 400, .. } { return false }
-  sent.digits_confirmed == "true"
-}
-
-fn confirms_repeat(query: http.Later<RepeatQuery>) -> Bool {
-  sent = query.read() catch error.Error { status: 400, .. } { return false }
-  sent.repeat_confirmed == "true"
 }
 
 fn mark_ready(edit tx: Tx, clerk: Clerk, signer: Names, marked: Batch) -> Batch {
@@ -356,12 +297,4 @@ fn mark_ready(edit tx: Tx, clerk: Clerk, signer: Names, marked: Batch) -> Batch 
     update {access.batches(clerk)} set signed_off_by = {signer.present}, signed_off_at = now()
     where id = {marked.id} returning *
     """))
-}
-
-fn refused(why: batch.Refusal) -> error.Error {
-  match why {
-    :has_rejected_lines => error.conflict("The batch has rejected lines.", code: "{why}")
-    :already_ready => error.conflict("The batch is already ready.", code: "{why}")
-    :own_batch => error.forbidden("A second clerk has to sign off your batch.", code: "{why}")
-  }
 }
