@@ -2,8 +2,7 @@
 import error
 import json { Json }
 import multipart
-import sql { Row }
-import server/db { Tx }
+import server/db { Db, Tx }
 import server/http { Created }
 import server/owned
 import server/row
@@ -21,7 +20,8 @@ import ./names { Names }
 import ./refusals
 import ./rejects
 import ./repeats
-import ./transfer { Problem, Verdict }
+import ./storage { Report }
+import ./transfer { Verdict }
 
 // Room for the most lines that a file may have, at 40 bytes each.
 const max_upload_bytes = 4 << 20
@@ -43,30 +43,6 @@ pub fn add_routes(edit router: http.Router<Text>) {
   router.read("GET /batches", list)
 }
 
-data Report is Json { batch: Batch, lines: List<Line> }
-Report is row_ids.Searchable { skip lines }  // They last as long as their batch.
-
-data StoredLine is Row {
-  batch_id: Id<Batches>,
-  number: Int,
-  first_number: Int?,  // It's none in a first upload.
-  text: Text,
-  verdict: Verdict,
-  problems: json.AsText<List<Problem>>,
-}
-
-fn StoredLine.of(batch_id: Id<Batches>, line: Line, first_number: Int? = none) -> StoredLine {
-  Line { number, text, verdict, problems } = line
-  StoredLine { batch_id, number, first_number, text, verdict, problems: json.AsText(problems) }
-}
-
-fn StoredLine.line(self) -> Line {
-  claim result.number == @number and result.text == @text
-  claim result.verdict == @verdict and result.problems == @problems.value
-
-  Line { number: @number, text: @text, verdict: @verdict, problems: @problems.value }
-}
-
 fn upload(clerk: Clerk, edit tx: Tx, form: multipart.Form) -> Created<Report> {
   // The reply has the uploaded file's own lines, and those are what's sent to the database.
   claim if succeeds {
@@ -75,41 +51,17 @@ fn upload(clerk: Clerk, edit tx: Tx, form: multipart.Form) -> Created<Report> {
       and batch_file.are_judged(result.value.lines, text.lines())
   }
 
-  claim if succeeds {
-    any Tx.insert_all<Lines, sql.Everyone, StoredLine>(_, _, items, _) returned _ {
-      items.map(stored => stored.line()) == result.value.lines
-        and every stored in items { stored.batch_id == result.value.batch.id }
-    }
-  }
+  claim if succeeds { storage.add_batch returned result.value }
 
   file = only_file(form)
   lines = batch_file.read(file.content) catch e { fail refusals.unreadable(e) }
-  added = add_batch(edit tx, clerk, file, lines, replaces: none)
-  _ = tx.insert_all(access.lines(clerk), lines.map(line => StoredLine.of(added.id, line)))
-  Created(Report { batch: added, lines })
+  Created(storage.add_batch(edit tx, clerk, file.header.client_file_name, lines, origin: none))
 }
 
 // A second file is refused, so that nobody takes it to have been checked.
 fn only_file(form: multipart.Form) -> read multipart.UploadedFile {
   if form.files.size != 1 { fail refusals.not_one_file() }
   form.files[0]
-}
-
-// The caller has to store the lines.
-fn add_batch(
-  edit tx: Tx,
-  clerk: Clerk,
-  file: multipart.UploadedFile,
-  lines: [Line],
-  replaces: Id<Batches>?,
-) -> Batch {
-  rejected_count = lines.count(line => line.verdict is not :accepted)
-  uploader = names.of(edit tx, clerk).present
-  row.required(tx.execute_one<Batch>("""
-    insert into {access.batches(clerk)} (file_name, uploaded_by, line_count, rejected_count, replaces)
-    values ({file.header.client_file_name}, {uploader}, {lines.size}, {rejected_count}, {replaces})
-    returning *
-    """))
 }
 
 // The id is read late, since an upload's refusals come before any 404.
@@ -121,9 +73,9 @@ fn correct(
   form: multipart.Form,
 ) -> Created<Report> {
   // Nothing is stored unless the batch was still rejected when it was locked.
-  claim before add_batch(_, _, _, _, replaces) {
+  claim before storage.add_batch(_, _, _, _, origin) {
     any Tx.find_for_update<Batch>(_, _, _) returned stored {
-      stored is some(batch) and batch.status is :rejected and replaces == batch.id
+      stored is some(batch) and batch.status is :rejected and origin?.replaces == batch.id
     }
   }
 
@@ -134,18 +86,15 @@ fn correct(
     }
   }
 
-  claim if succeeds {
-    any Tx.insert_all<Lines, sql.Everyone, StoredLine>(_, _, items, _) returned _ {
-      items.map(stored => stored.line()) == result.value.lines
-        and every stored in items { stored.batch_id == result.value.batch.id }
-    }
+  claim if succeeds { storage.add_batch returned result.value }
+
+  claim before storage.add_batch(_, _, _, _, origin) {
+    last correction.apply(_, _) returned drafts
+      and origin is some(from)
+      and from.first_numbers == drafts.map(draft => draft.first_number)
   }
 
-  claim before Tx.insert_all<Lines, sql.Everyone, StoredLine>(_, _, items, _) {
-    last correction.apply(_, _) returned drafts
-      and items.size == drafts.size
-      and every at, stored in items { stored.first_number == drafts[at].first_number }
-  }
+  claim never uses Db.write except [storage.add_batch]
 
   claim before correction.apply(lines, sent) {
     form.files is [file]
@@ -156,7 +105,7 @@ fn correct(
   }
 
   // Nothing is stored if a number may have meant another line, unless the clerk confirmed it.
-  claim before add_batch(_, _, _, _, _) {
+  claim before storage.add_batch(_, _, _, _, _) {
     confirmation.is_given<confirmation.Numbers> returned true
       or any history.first_reused_number(_, _, lines, sent, searched) returned none {
         any correction.apply(to, applied) returned _ { to == lines and applied == sent }
@@ -181,15 +130,12 @@ fn correct(
   }
 
   lines = batch_file.judge(drafts.map(draft => draft.text[..]))
+  origin = storage.Origin {
+    replaces: found.id,
+    first_numbers: drafts.map(draft => draft.first_number),
+  }
 
-  added = add_batch(edit tx, clerk, file, lines, replaces: found.id)
-  stored =
-    List.filled_by(lines.size, at => StoredLine.of(added.id, lines[at], drafts[at].first_number))
-  _ = tx.insert_all(access.lines(clerk), stored)
-  tx.must_change(
-    "update {access.batches(clerk)} set replaced_by = {added.id} where id = {found.id}"
-  )
-  Created(Report { batch: added, lines })
+  Created(storage.add_batch(edit tx, clerk, file.header.client_file_name, lines, origin))
 }
 
 data Filter is http.Query { status: Status? = none }
@@ -202,30 +148,27 @@ fn list(clerk: Clerk, filter: Filter, paging: owned.Wanted<100>) -> db.Page<Batc
 
 fn show(clerk: Clerk, edit tx: Tx, id: Id<Batches>) -> Report {
   claim if succeeds {
-    last read_lines(_, _, _) returned lines and result.lines == lines
+    last storage.read_lines(_, _, _) returned lines and result.lines == lines
   }
 
   found = error.found(tx.find<Batch>(access.batches(clerk), id))
-  Report { batch: found, lines: read_lines(edit tx, access.lines(clerk).read_only(), found) }
+  Report {
+    batch: found,
+    lines: storage.read_lines(edit tx, access.lines(clerk).read_only(), found),
+  }
 }
 
 fn download_rejected(clerk: Clerk, edit tx: Tx, id: Id<Batches>) -> http.Response {
   claim before rejects.sheet(written) {
-    last read_lines(_, _, _) returned lines and written == lines
+    last storage.read_lines(_, _, _) returned lines and written == lines
   }
 
   found = error.found(tx.find<Batch>(access.batches(clerk), id))
   rejected = access.lines(clerk).read_only().where("verdict <> {Verdict.accepted}")
-  sheets.download("batch-{id}-rejected.csv", rejects.sheet(read_lines(edit tx, rejected, found)))
-}
-
-fn read_lines(edit tx: Tx, rows: sql.Rows<Lines>, of: Batch) -> List<Line> {
-  claim if succeeds {
-    last Tx.all<StoredLine>(_, _) returned found and result == found.map(stored => stored.line())
-  }
-
-  tx.all<StoredLine>("select * from {rows} where batch_id = {of.id} order by number")
-    .map(stored => stored.line())
+  sheets.download(
+    "batch-{id}-rejected.csv",
+    rejects.sheet(storage.read_lines(edit tx, rejected, found)),
+  )
 }
 
 data Changes is Json { changes: List<Change> }
