@@ -14,15 +14,18 @@ import server/session_sql
 import ./access { Role }
 import ./batches
 import ./clerks
+import ./correcting
 import ./database
 import ./sessions
+import ./signing_off
+import ./uploading
 
 // The database can't tell who is really signing off, so a new route mustn't get around
 // `mark_ready`.
 claim never uses Db.write except [
-  batches.upload,
-  batches.correct,
-  batches.mark_ready,
+  uploading.upload_batch,
+  correcting.correct_batch,
+  signing_off.mark_ready,
   clerks.create_clerk,
   clerks.rename_clerk,
   clerks.change_password,
@@ -53,7 +56,7 @@ fn main() {
   account.reserve_hash_memory()
 
   // Serializable uploads would conflict with one another, since the database counts their lines. At
-  // this level, a handler has to lock a row that it checks and then writes, as `sign_off` does, or
+  // this level, a handler has to lock a row that it checks and then writes, as a sign-off does, or
   // put the check in the write's own statement.
   var opened = db.open_from_settings(db.all_read_committed())
   opened.migrate<database.Migrations>()
