@@ -5,9 +5,7 @@ import error
 import keys
 import sql { Row }
 import server/auth
-import server/db
 import server/http { SignedIn, Staff }
-import server/row
 import server/row_ids
 import server/session
 import server/tables
@@ -85,6 +83,9 @@ pub Clerk is verbs.Caller<Text> {
   }
 }
 
+// Asking can fail, so it's left until a route needs the clerk's own rows.
+pub fn Clerk.owner(self) -> auth.Owner { @by.owner() }
+
 // The administrator outranks clerks, but can't do their work.
 fn not_a_clerk() -> error.Error { error.forbidden("Only a clerk can do that.") }
 
@@ -113,42 +114,10 @@ pub fn all_names(administrator: Staff<Text>) -> sql.Writable<ClerkNames, sql.Eve
   ClerkNames.whole().for_staff(administrator)
 }
 
-pub fn own_account(clerk: AnyClerk) -> sql.Writable<Clerks> { Clerks.writable(clerk.owner) }
+// The caller's row of `clerk`. An owner only comes from a signed-in clerk, of either kind.
+pub fn own_account(owner: auth.Owner) -> sql.Writable<Clerks> { Clerks.writable(owner) }
 
-pub fn account(clerk: Clerk) -> sql.Rows<Clerks> { Clerks.readable(clerk.by.owner()) }
-
-pub fn names(clerk: Clerk) -> sql.Rows<ClerkNames> { ClerkNames.readable(clerk.by.owner()) }
-
-pub fn present_name(clerk: AnyClerk) -> Text {
-  row.required(db.one<Text>("select name from {Clerks.readable(clerk.owner)}"))
-}
-
-data Account is Row { id: Text, password_hash: Text, must_change_password: Bool }
-
-fn Account.role(self) -> Role {
-  if @must_change_password { :newcomer } else { :clerk }
-}
-
-fn find_account(id: Str) -> Account? { Clerks.whole().any_owner_lookup<Account>("id", id) }
-
-// Returns a clerk's id and password hash, which is the pair that server/account asks for.
-pub fn find_credentials(id: Str) -> (Text, Text)? {
-  clerk = try find_account(id)
-  (clerk.id, clerk.password_hash)
-}
-
-// The same, for whoever has this name now.
-pub fn find_credentials_by_name(name: Str) -> (Text, Text)? {
-  clerk = try Clerks.whole().any_owner_lookup<Account>("name", name)
-  (clerk.id, clerk.password_hash)
-}
-
-// Says whether a caller who was let in as a newcomer is no longer one.
-pub fn has_replaced_first_password(clerk: AnyClerk) -> Bool {
-  clerk.must_change_password
-    and find_account(clerk.id) is some(now)
-    and not now.must_change_password
-}
+pub fn own_names(owner: auth.Owner) -> sql.Rows<ClerkNames> { ClerkNames.readable(owner) }
 
 // It's one office, so every clerk sees every batch.
 pub type Batches {}
@@ -180,3 +149,33 @@ pub fn batches(_: Clerk) -> sql.Writable<Batches, sql.Everyone> { Batches.rows()
 pub fn lines(_: Clerk) -> sql.Writable<Lines, sql.Everyone> { Lines.rows() }
 
 pub fn digests(_: Clerk) -> sql.Rows<Digests> { Digests.rows().read_only() }
+
+// ## Lookups for signing in
+
+// These can find any clerk's account, since they're how a caller comes to be known.
+data Account is Row { id: Text, password_hash: Text, must_change_password: Bool }
+
+fn Account.role(self) -> Role {
+  if @must_change_password { :newcomer } else { :clerk }
+}
+
+fn find_account(id: Str) -> Account? { Clerks.whole().any_owner_lookup<Account>("id", id) }
+
+// Returns a clerk's id and password hash, which is the pair that server/account asks for.
+pub fn find_credentials(id: Str) -> (Text, Text)? {
+  clerk = try find_account(id)
+  (clerk.id, clerk.password_hash)
+}
+
+// The same, for whoever has this name now.
+pub fn find_credentials_by_name(name: Str) -> (Text, Text)? {
+  clerk = try Clerks.whole().any_owner_lookup<Account>("name", name)
+  (clerk.id, clerk.password_hash)
+}
+
+// Says whether a caller who was let in as a newcomer is no longer one.
+pub fn has_replaced_first_password(clerk: AnyClerk) -> Bool {
+  clerk.must_change_password
+    and find_account(clerk.id) is some(now)
+    and not now.must_change_password
+}

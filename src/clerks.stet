@@ -7,6 +7,7 @@ import server/http { Created, Staff }
 import server/session
 import server/verbs { Verbs }
 import ./access { AnyClerk }
+import ./names
 import ./password
 
 pub fn add_routes(edit router: http.Router<Text>) {
@@ -49,14 +50,14 @@ data Rename is Json { name: Name, new_name: Name }
 
 // Sessions and keys go by the clerk's id, and batches keep the names that they have.
 fn rename_clerk(administrator: Staff<Text>, rename: Rename) -> Named {
-  (clerks, names) = (access.all_clerks(administrator), access.all_names(administrator))
+  (clerks, clerk_names) = (access.all_clerks(administrator), access.all_names(administrator))
   Rename { name, new_name } = rename
 
   db.transaction(tx => {
     // A second rename waits for this lock, and then finds that nobody has the name.
     id = error.found(tx.one<Text>("select id from {clerks} where name = {name} for update"))
     if not take_name(edit tx, administrator, new_name, clerk_id: id) {
-      holder = tx.one<Text>("select clerk_id from {names} where name = {new_name}")
+      holder = tx.one<Text>("select clerk_id from {clerk_names} where name = {new_name}")
       if holder != id { fail name_taken() }
     }
 
@@ -88,7 +89,7 @@ fn change_password(clerk: AnyClerk, request: http.Request, change: PasswordChang
     any password.Typed.refusal(new, current, name) returned none {
       new == change.new_password
         and current == change.old_password
-        and any access.present_name(of) returned present { of.id == clerk.id and name == present }
+        and any names.present(of) returned present { of.id == clerk.id and name == present }
     }
   }
 
@@ -103,12 +104,12 @@ fn change_password(clerk: AnyClerk, request: http.Request, change: PasswordChang
     access.find_credentials,
     (_, old_hash, new_hash) => {
       // By now the old password is known to be right, so a refusal tells a guesser nothing.
-      name = access.present_name(clerk)
+      name = names.present(clerk)
       if change.new_password.refusal(change.old_password, name) is some(why) { fail refused(why) }
 
       db.transaction(tx => {
         count = tx.execute_and_count("""
-          update {access.own_account(clerk)}
+          update {access.own_account(clerk.owner)}
           set password_hash = {new_hash}, must_change_password = false
           where password_hash = {old_hash}
           """)

@@ -8,6 +8,7 @@ import server/session
 import server/session_sql
 import server/verbs { Verbs }
 import ./access { AnyClerk, session_rules }
+import ./names
 import ./password
 
 pub fn add_routes(edit router: http.Router<Text>) {
@@ -23,7 +24,7 @@ pub fn add_routes(edit router: http.Router<Text>) {
 data Current is Json { name: Text, must_change_password: Bool }
 
 fn show_current(clerk: AnyClerk) -> Current {
-  Current { name: access.present_name(clerk), must_change_password: clerk.must_change_password }
+  Current { name: names.present(clerk), must_change_password: clerk.must_change_password }
 }
 
 // `authenticate` slows down a guesser, so the route needs no limit of its own.
@@ -49,7 +50,7 @@ fn end_others(clerk: AnyClerk, request: Request) {
   given = account.password_in(request)
 
   // Wrong guesses are counted by name, along with those at signing in.
-  name = access.present_name(clerk)
+  name = names.present(clerk)
   verified = account.authenticate(request, name, given, _ => access.find_credentials(clerk.id))
       // A 401 would tell the client that its session had ended.
       catch error.Error { status: 401, .. } {
