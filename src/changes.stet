@@ -4,6 +4,7 @@ must only panic explicitly
 import json { Json }
 import ./account_number
 import ./correction { Traced }
+import ./transfer { Fields }
 
 // `number` and `now` are none if the line was dropped.
 pub data Change is Json {
@@ -86,7 +87,7 @@ pub fn mark_written_in(edit changes: List<Change>, earlier: [Traced]) {
   stems = stems_given_digits(earlier)
   for edit change in changes {
     if change.now is some(now)
-        and accounts(now) is some((from, to))
+        and transfer.split(now) is some(Fields { from, to, .. })
         and (is_written_in(from, stems) or is_written_in(to, stems)) {
       change.digit_written_in = true
     }
@@ -113,23 +114,12 @@ fn stems_given_digits(lines: [Traced]) -> Set<List<u8>> {
 
   var stems = Set<List<u8>>()
   for line in lines {
-    (from, to) = accounts(line.text) else continue
+    Fields { from, to, .. } = transfer.split(line.text) else continue
     if account_number.check(from) is :wrong_check_digit(_) { stems.add(from.bytes[..8]) }
     if account_number.check(to) is :wrong_check_digit(_) { stems.add(to.bytes[..8]) }
   }
 
   stems
-}
-
-fn accounts(line: Str) -> (Str, Str)? {
-  claim match result {
-    some((from, to)) => accounts_of(line) == [from.bytes, to.bytes]
-    none => accounts_of(line).size == 0
-  }
-
-  (from, rest) = line.cut(',')
-  (to, amount) = (try rest).cut(',')
-  if (try amount).has(',') { none } else { (from, to) }
 }
 
 // The expected digit is the only one that makes a stem valid.

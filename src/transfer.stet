@@ -22,16 +22,28 @@ pub table Reason    | is_malformed: Bool {
 // This holds no text, so it can't suggest another account number.
 pub data Problem is Json { field: Field, reason: Reason, expected_digit: Digit? = none }
 
+pub data Fields { from: Str, to: Str, amount: Str }
+
+// Returns none unless the line has exactly three fields.
+pub fn split(line: Str) -> Fields? {
+  claim match result {
+    some(found) => line.bytes.parts(',') == [found.from.bytes, found.to.bytes, found.amount.bytes]
+    none => line.bytes.parts(',').size != 3
+  }
+
+  (from, rest) = line.cut(',')
+  (to, last) = (try rest).cut(',')
+  amount = try last
+  if amount.has(',') { none } else { Fields { from, to, amount } }
+}
+
 // Returns all that's wrong with the line, so that the branch can mend it in one go.
 pub fn problems(line: Str) -> List<Problem> {
   claim result.is_empty() == is_sound(line)
   claim result == problems_of(line)
   claim result.any(problem => problem.reason.is_malformed) == not is_well_formed(line)
 
-  (from, rest) = line.cut(',')
-  (to, last) = (rest else return wrong_shape()).cut(',')
-  amount = last else return wrong_shape()
-  if amount.has(',') { return wrong_shape() }
+  Fields { from, to, amount } = split(line) else return wrong_shape()
 
   var found = List<Problem>()
   if account_problem(:from, from) is some(problem) { found.push(problem) }
