@@ -6,6 +6,11 @@ import ./transfer { Problem, Verdict }
 
 pub const max_lines = 100_000
 
+// Room for that many lines, at 40 bytes each. It limits both an upload, including the form around
+// its file, and a corrected batch's text. They're meant to agree, so that a correction has room for
+// whatever was uploaded, but can't grow a batch past the size that the routes are built for.
+pub const max_bytes = 4 << 20
+
 // `text` is the only place where an account number is kept, so none is ever rebuilt from its parts.
 pub data Line is Json { number: Int, text: Text, verdict: Verdict, problems: List<Problem> }
 

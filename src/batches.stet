@@ -9,6 +9,7 @@ import server/sheets
 import server/verbs { Verbs }
 import ./access { Batches, Clerk }
 import ./batch { Batch, Status }
+import ./batch_file
 import ./changes { Change }
 import ./correcting
 import ./history
@@ -18,13 +19,10 @@ import ./storage { Report }
 import ./transfer { Verdict }
 import ./uploading
 
-// Room for the most lines that a file may have, at 40 bytes each.
-const max_upload_bytes = 4 << 20
-
 pub fn add_routes(edit router: http.Router<Text>) {
   // These handle all of a batch's lines at once.
   router.with(http.Options { cpu: 3s }, whole_batch => {
-    whole_batch.with(http.Options { max_body: max_upload_bytes }, group => {
+    whole_batch.with(http.Options { max_body: batch_file.max_bytes }, group => {
       group.change("POST /batches", uploading.upload_batch)
       group.change("POST /batches/:id/corrections", correcting.correct_batch)
     })

@@ -2,6 +2,7 @@
 must only panic explicitly
 
 import sql { Row }
+import ./batch_file
 import ./transfer { Verdict }
 
 // A stored line, with the number that it had in the first file. Its own moves up as others are
@@ -13,8 +14,6 @@ pub data Draft { first_number: Int, text: Text }
 
 // A position is a line's number in the file of corrections.
 pub type Refusal = bad_correction(position: Int) | nothing_left | too_large
-
-const max_text_bytes = 4 << 20
 
 // `lines` is the whole batch, in order, and `file` is the lines of the correction.
 pub fn apply(lines: [Traced], file: [Str]) -> List<Draft> {
@@ -67,7 +66,7 @@ pub fn apply(lines: [Traced], file: [Str]) -> List<Draft> {
       :rewrite(new) => new[..]
     }
 
-    if text.size + 1 > max_text_bytes - bytes { fail Refusal.too_large }
+    if text.size + 1 > batch_file.max_bytes - bytes { fail Refusal.too_large }
     bytes += text.size + 1
     drafts.push(Draft { first_number: line.first_number, text })
   }

@@ -34,7 +34,11 @@ pub fn not_applied(why: correction.Refusal) -> error.Error {
       code: "bad_correction",
     )
     :nothing_left => error.bad_request("Every line would be dropped.", code: "nothing_left")
-    :too_large => error.new(413, "The corrected batch would be over 4 MiB.", code: "too_large")
+    :too_large => error.new(
+      413,
+      "The corrected batch would be over {batch_file.max_bytes >> 20} MiB.",
+      code: "too_large",
+    )
   }
 }
 
