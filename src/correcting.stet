@@ -57,7 +57,7 @@ pub fn correct_batch(
   // Nothing is stored if a number may have meant another line, unless the clerk confirmed it.
   claim before storage.add_batch(_, _, _, _, _) {
     confirmation.is_given<confirmation.Numbers> returned true
-      or any history.first_reused_number(_, _, lines, sent, searched) returned none {
+      or any history.find_number_to_confirm(_, _, lines, sent, searched) returned none {
         any correction.apply(to, applied) returned _ { to == lines and applied == sent }
           and any history.earlier_batches(_, _, _) returned earlier { earlier == searched }
       }
@@ -74,7 +74,7 @@ pub fn correct_batch(
   old_lines = history.traced_lines(edit tx, clerk, found)
   drafts = correction.apply(old_lines, entries) catch e { fail refusals.not_applied(e) }
   if not confirmation.is_given(numbers)
-      and history.first_reused_number(edit tx, clerk, old_lines, entries, earlier)
+      and history.find_number_to_confirm(edit tx, clerk, old_lines, entries, earlier)
         is some(position) {
     fail refusals.unconfirmed(:numbers(position))
   }

@@ -77,7 +77,7 @@ pub fn apply(lines: [Traced], file: [Str]) -> List<Draft> {
 
 // Returns the position in the file of the first number that a different rejected line had in
 // `earlier`, which is the whole of a batch that led to this one.
-pub fn first_reused_number(lines: [Traced], file: [Str], earlier: [Traced]) -> Int? {
+pub fn find_number_reused_from(lines: [Traced], file: [Str], earlier: [Traced]) -> Int? {
   // If there's none, a file that was written from that batch's sheet reaches the lines it meant.
   claim if result is none {
     every at, meant in earlier {

@@ -55,7 +55,7 @@ pub fn read_changes(edit tx: Tx, clerk: Clerk, of: Batch, earlier: [Batch]) -> L
 
 // Returns the position in a file of corrections to these lines of the first number that a different
 // rejected line had in any of the earlier batches.
-pub fn first_reused_number(
+pub fn find_number_to_confirm(
   edit tx: Tx,
   clerk: Clerk,
   lines: [Traced],
@@ -67,7 +67,7 @@ pub fn first_reused_number(
     // No line has been dropped since, so each still has the number that it had.
     if batch.line_count == lines.size { continue }
 
-    found = correction.first_reused_number(lines, file, traced_lines(edit tx, clerk, batch))
+    found = correction.find_number_reused_from(lines, file, traced_lines(edit tx, clerk, batch))
     if found is some(position) { positions.push(position) }
   }
 
