@@ -1,9 +1,6 @@
 import keys
 import server/scenarios { anonymous }
-import ./desk {
-  administrator, good_line, new_batch, new_clerk, path_of, post_form, stored_batch_count,
-  with_server,
-}
+import ./desk { administrator, good_line, new_batch, new_clerk, with_server }
 
 with scenarios
 with Keys, keys.KeyChecks = desk.server_keys()

@@ -5,7 +5,7 @@ import keys
 import multipart
 import sql
 import tasks
-import server/scenarios { Reply, TestClient, anonymous, kill, start }
+import server/scenarios { TestClient, anonymous, kill, start }
 import server/test_db
 import ./desk {
   administrator, correct, corrected, good_line, is_refused, line_texts, new_batch, new_clerk,

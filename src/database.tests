@@ -1,7 +1,6 @@
 // Tests the database's own rules, mostly by sending the statements that no route should.
 import keys
 import sql
-import tasks
 import server/scenarios
 import server/test_db
 import ./desk { good_line, new_batch, new_clerk, sign_off, status_of, with_server, write_directly }

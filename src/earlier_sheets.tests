@@ -1,6 +1,6 @@
 // Corrects batches by numbers that an earlier sheet gave to other lines.
 import keys
-import server/scenarios { Reply, TestClient }
+import server/scenarios
 import ./desk {
   correct, corrected, good_line, is_refused, line_texts, new_batch, new_clerk, path_of,
   position_to_confirm, status_of, stored_batch_count, with_server,

@@ -2,7 +2,7 @@
 import keys
 import sql
 import tasks
-import server/scenarios { Reply, TestClient }
+import server/scenarios
 import server/test_db
 import ./desk {
   corrected, is_refused, new_batch, new_clerk, path_of, sign_off, status_of, with_server,

@@ -1,7 +1,7 @@
 // Signs off batches through the server.
 import keys
 import tasks
-import server/scenarios { Reply, TestClient, anonymous }
+import server/scenarios { anonymous }
 import ./desk {
   administrator, good_line, new_batch, new_clerk, sign_off, signed_in, status_of, with_server,
 }

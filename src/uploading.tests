@@ -1,11 +1,10 @@
 // Uploads batches through the server.
 import keys
 import multipart
-import server/scenarios { anonymous }
+import server/scenarios
 import server/test_db
 import ./desk {
-  administrator, good_line, line_texts, new_batch, new_clerk, path_of, post_form,
-  stored_batch_count, with_server,
+  good_line, line_texts, new_batch, new_clerk, path_of, post_form, stored_batch_count, with_server,
 }
 
 with scenarios
