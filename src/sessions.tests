@@ -97,6 +97,16 @@ test "a session outlasts a restart" {
   })
 }
 
+test "no session outlasts a start on a database that's marked as a copy" {
+  with_server(() => {
+    ann = new_clerk("ann")
+    kill()
+    desk.write_directly(["update st_origin set is_copy = true"])
+    start([])
+    expect not is_signed_in(ann) and is_signed_in(signed_in("ann"))
+  })
+}
+
 test "while the database is down nobody gets in, and nobody is signed out" {
   with_server(() => {
     ann = new_clerk("ann")
@@ -129,6 +139,24 @@ test "whoever finds an abandoned session can't end the clerk's others" {
     (ann, finder) = (new_clerk("ann"), signed_in("ann"))
     expect end_others_from(finder, "a wrong password") == 403
     expect is_signed_in(ann)
+  })
+}
+
+test "if wrong passwords keep a clerk from ending her other sessions, a new password ends them" {
+  with_server(() => {
+    (ann, finder) = (new_clerk("ann"), signed_in("ann"))
+    until = Clock.now() + 2m
+    _ = tasks.map_index(9, i => if i > 0 {
+      while Clock.now() < until and end_others_from(finder, "a wrong password") != 401 {
+        wait(100ms)
+      }
+    } else {
+      wait(1m)
+      expect end_others_from(ann) == 429 and is_signed_in(finder)
+      expect ann.put("/password", password_change).status() == 204
+    })
+
+    expect not is_signed_in(finder) and not is_signed_in(ann)
   })
 }
 
